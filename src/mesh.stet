@@ -141,3 +141,15 @@ pub proof fn each_edge_borders_two_faces(mesh: Mesh, edge: Size, face: Size) {
   claim mesh.faces[face].edges.has(edge)
     == (face == mesh.edges[edge].left or face == mesh.edges[edge].right)
 }
+
+// The mean of a face's corners.
+pub fn Mesh.middle(self, face: Face) -> Point {
+  var sum = Point.zero()
+  for corner in face.corners { sum += @corners[corner] }
+  sum / F64(face.corners.size)
+}
+
+// Moves a point straight out from the origin, or in, until it's on the unit sphere.
+internal fn onto_sphere(point: Point) -> Point {
+  point.normalize() else panic("every solid surrounds the origin, and none of it touches it")
+}
