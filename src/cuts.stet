@@ -113,14 +113,7 @@ internal fn chamfer(parent: Mesh) -> Child {
   spoke = draft.add_edges(sides.size, at => :face(sides[at].face))
   rim = draft.add_edges(sides.size, at => :face(sides[at].face))
 
-  for face in 0..parent.faces.size {
-    border = sides_of_face(parent, face)
-    draft.add_face(:face(face), Face {
-      corners: border.map(side => inset + side.index),
-      edges: border.map(side => rim + side.index),
-    })
-  }
-
+  draft.add_inner_faces(parent, inset, rim)
   for edge in 0..parent.edges.size {
     left = sides[2 * edge]
     right = sides[left.twin]

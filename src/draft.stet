@@ -1,6 +1,7 @@
 // A solid that a step is still drawing, with a record of where each new part came from.
 
 import ./mesh { Face, Mesh, Point, assemble }
+import ./sides { sides_of_face }
 
 // A corner, an edge or a face of some solid, by its position in that solid's mesh.
 pub type Element = corner(Size) | edge(Size) | face(Size)
@@ -50,6 +51,18 @@ internal fn Draft.add_edges(edit self, count: Size, origin: fn(Size) -> Element)
 internal fn Draft.add_face(edit self, origin: Element, take face: Face) {
   @origins.faces.push(origin)
   @faces.push(face)
+}
+
+// Adds a smaller copy of each of the parent's faces, from runs that have a corner and an edge for
+// each of the parent's sides.
+internal fn Draft.add_inner_faces(edit self, parent: Mesh, first_corner: Size, first_edge: Size) {
+  for face in 0..parent.faces.size {
+    border = sides_of_face(parent, face)
+    @add_face(:face(face), Face {
+      corners: border.map(side => first_corner + side.index),
+      edges: border.map(side => first_edge + side.index),
+    })
+  }
 }
 
 internal fn Draft.finish(take self) -> Child {
