@@ -16,6 +16,9 @@ internal data Side {
   previous: Size,
 }
 
+// Whether the side leads the same way as its edge.
+internal fn Side.is_forward(self) -> Bool { @index < @twin }
+
 // Lists every side. Those of edge e are at 2e and 2e + 1.
 internal fn all_sides(mesh: Mesh) -> List<Side> {
   claim result.size == 2 * mesh.edges.size
