@@ -1,0 +1,115 @@
+// Works out a solid's size from its recipe, without building anything.
+
+import ./mesh { Counts }
+import ./recipes { Recipe, Seed, Step }
+
+// The largest Size.
+const max_count = 1 << 56
+
+// `edges` is none if there would be too many to count.
+pub data TooLarge { edges: Size?, max_edges: Size }
+
+// The step at this position in the recipe subdivides a solid whose faces aren't all triangles.
+pub data NotTriangles { step: Size }
+
+TooLarge is Shown {
+  fn text(self) -> Text {
+    edges = @edges else return "the solid would have too many edges to count"
+    "the solid would have {edges.with_commas()} edges, and max_edges is {@max_edges.with_commas()}"
+  }
+}
+
+NotTriangles is Shown {
+  fn text(self) -> Text {
+    "step {@step + 1} subdivides triangles, but the solid has other faces, so put a kis before it"
+  }
+}
+
+// Returns the counts that the built solid will have.
+pub fn predict(recipe: Recipe) -> Counts {
+  claim if succeeds { is_ball(result) }
+
+  stages(recipe)[recipe.steps.size]
+}
+
+// Returns the seed's counts, and then the counts after each step.
+internal fn stages(recipe: Recipe) -> List<Counts> {
+  claim if succeeds { are_stages(result, recipe.seed, recipe.steps) }
+  claim if succeeds {
+    every stage in result {
+      is_ball(stage) and stage.edges <= result[recipe.steps.size].edges
+    }
+  }
+
+  uncountable = TooLarge { edges: none, max_edges: max_count }
+  var counts = seed_counts(recipe.seed) else fail uncountable
+  var list: List<Counts> = [counts]
+  for index, step in recipe.steps {
+    invariant are_stages(list, recipe.seed, recipe.steps[..index]) and counts == list[index]
+    invariant every stage in list { is_ball(stage) and stage.edges <= counts.edges }
+
+    if not can_apply(step, counts) { fail NotTriangles { step: index } }
+    counts = counts_after(step, counts) else fail uncountable
+    list.push(counts)
+  }
+
+  list
+}
+
+internal spec fn are_stages(list: [Counts], seed: Seed, steps: [Step]) -> Bool {
+  list.size == steps.size + 1 and seed_counts(seed) == list[0] and every index, step in steps {
+    can_apply(step, list[index]) and counts_after(step, list[index]) == list[index + 1]
+  }
+}
+
+internal spec fn is_ball(counts: Counts) -> Bool {
+  counts.corners - counts.edges + counts.faces == 2
+}
+
+// Every face has at least three sides, so they're all triangles exactly when the mean is three.
+internal fn can_apply(step: Step, counts: Counts) -> Bool {
+  step is not :subdivide(_) or 2 * counts.edges == 3 * counts.faces
+}
+
+// Returns none if there are too many to count.
+internal fn seed_counts(seed: Seed) -> Counts? {
+  match seed {
+    :tetrahedron => countable(4, 6, 4)
+    :cube => countable(8, 12, 6)
+    :octahedron => countable(6, 12, 8)
+    :dodecahedron => countable(20, 30, 12)
+    :icosahedron => countable(12, 30, 20)
+    :prism(n) | :antiprism(n) | :pyramid(n) if n > max_count => none
+    :prism(n) => countable(2 * n, 3 * n, n + 2)
+    :antiprism(n) => countable(2 * n, 4 * n, 2 * n + 2)
+    :pyramid(n) => countable(n + 1, 2 * n, n + 1)
+  }
+}
+
+// Returns none if there are too many to count.
+internal fn counts_after(step: Step, before: Counts) -> Counts? {
+  claim never panics
+
+  Counts { corners, edges, faces } = before
+  match step {
+    :dual => countable(faces, edges, corners)
+    :reflect => countable(corners, edges, faces)
+    :kis => countable(corners + faces, 3 * edges, 2 * edges)
+    :truncate => countable(2 * edges, 3 * edges, corners + faces)
+    :ambo => countable(edges, 2 * edges, corners + faces)
+    :chamfer => countable(corners + 2 * edges, 4 * edges, edges + faces)
+    :gyro => countable(corners + 2 * edges + faces, 5 * edges, 2 * edges)
+    :propeller => countable(corners + 2 * edges, 5 * edges, 2 * edges + faces)
+    :whirl => countable(corners + 4 * edges, 7 * edges, 2 * edges + faces)
+    :subdivide(n) => {
+      scale = try n.checked_mul(n)
+      new_edges = try Size.of(try edges.checked_mul(scale))
+      new_faces = try Size.of(try faces.checked_mul(scale))
+      countable(corners + (new_faces - faces) / 2, new_edges, new_faces)
+    }
+  }
+}
+
+fn countable(corners: Int, edges: Int, faces: Int) -> Counts? {
+  Counts { corners: try Size.of(corners), edges: try Size.of(edges), faces: try Size.of(faces) }
+}
