@@ -3,6 +3,7 @@
 pub module
 
 import ./src/counting
+import ./src/growing
 import ./src/mesh
 import ./src/recipes
 import ./src/seeds
@@ -23,3 +24,17 @@ pub type NotTriangles = counting.NotTriangles
 
 // Returns the counts that `build` would give, without building anything.
 pub fn predict(recipe: Recipe) -> Counts fails TooLarge | NotTriangles { counting.predict(recipe) }
+
+pub const default_max_edges = 1_000_000
+
+pub type Solid { pub readonly mesh: Mesh }
+
+// Builds the connections, and a rough shape. A recipe with more than `max_edges` edges is refused
+// before any of it is built.
+pub fn build(recipe: Recipe, max_edges: Size = default_max_edges) -> Solid
+    fails TooLarge | NotTriangles {
+  claim if succeeds { result.mesh.counts() == predict(recipe) }
+  claim succeeds == (predict(recipe) succeeds and predict(recipe).edges <= max_edges)
+
+  Solid { mesh: growing.grow(recipe, max_edges) }
+}

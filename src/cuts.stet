@@ -1,6 +1,6 @@
 // The steps that cut a solid or build on it. Each expects its parent's corners on the unit sphere.
 
-import ./draft { Child, Draft }
+import ./draft { Child, Draft, inset_fraction }
 import ./mesh { Face, Mesh, onto_sphere }
 import ./sides { all_sides, sides_by_corner, sides_of_face }
 
@@ -107,7 +107,8 @@ internal fn chamfer(parent: Mesh) -> Child {
   var draft = Draft.keeping_corners(parent)
   inset = draft.add_corners(sides.size, at => {
     side = sides[at]
-    (:face(side.face), onto_sphere(parent.corners[side.from].mix(middles[side.face], 0.5)))
+    fraction = inset_fraction(parent.faces[side.face])
+    (:face(side.face), onto_sphere(parent.corners[side.from].mix(middles[side.face], fraction)))
   })
 
   spoke = draft.add_edges(sides.size, at => :face(sides[at].face))

@@ -53,6 +53,11 @@ internal fn Draft.add_face(edit self, origin: Element, take face: Face) {
   @faces.push(face)
 }
 
+// How far to move a corner toward the middle of its face, to make room for a ring of hexagons. It's
+// a half in a honeycomb, and goes down as the sides get more, so that the hexagons keep their
+// shape.
+internal fn inset_fraction(face: Face) -> F64 { 1.0 - F64(0.5).pow(6.0 / F64(face.corners.size)) }
+
 // Adds a smaller copy of each of the parent's faces, from runs that have a corner and an edge for
 // each of the parent's sides.
 internal fn Draft.add_inner_faces(edit self, parent: Mesh, first_corner: Size, first_edge: Size) {

@@ -142,6 +142,13 @@ pub proof fn each_edge_borders_two_faces(mesh: Mesh, edge: Size, face: Size) {
     == (face == mesh.edges[edge].left or face == mesh.edges[edge].right)
 }
 
+// Moves the corners, and leaves them connected as they were.
+internal fn Mesh.move_corners(edit self, take corners: List<Point>) {
+  require corners.size == @corners.size
+
+  @corners = corners
+}
+
 // The mean of a face's corners.
 pub fn Mesh.middle(self, face: Face) -> Point {
   var sum = Point.zero()

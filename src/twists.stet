@@ -1,7 +1,7 @@
 // The steps that twist a solid, and so make it differ from its mirror image. Each bends the
 // parent's edges into zigzags, and they differ in how they fill the faces.
 
-import ./draft { Child, Draft }
+import ./draft { Child, Draft, inset_fraction }
 import ./mesh { Face, Mesh, onto_sphere }
 import ./sides { Side, all_sides }
 
@@ -88,7 +88,11 @@ internal fn whirl(parent: Mesh) -> Child {
   middles = parent.faces.map(face => parent.middle(face))
   var draft = Draft.keeping_corners(parent)
   zigzags = add_zigzags(edit draft, parent, sides)
-  insets = sides.map(side => draft.corners[zigzags.bend + side.index].mix(middles[side.face], 0.45))
+  insets = sides.map(side => {
+    bend = draft.corners[zigzags.bend + side.index]
+    bend.mix(middles[side.face], inset_fraction(parent.faces[side.face]))
+  })
+
   inset = draft.add_corners(sides.size, at => (:face(sides[at].face), onto_sphere(insets[at])))
   spoke = draft.add_edges(sides.size, at => :face(sides[at].face))
   rim = draft.add_edges(sides.size, at => :face(sides[at].face))

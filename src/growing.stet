@@ -1,0 +1,104 @@
+// Follows a recipe, from its seed to the finished mesh.
+
+import ./counting { TooLarge, can_apply, counts_after, predict, seed_counts, stages }
+import ./cuts
+import ./draft { Child }
+import ./flips
+import ./mesh { Counts, Mesh }
+import ./recipes { Recipe, Seed, Step }
+import ./rounding { round_off, open_folds }
+import ./seeds
+import ./subdivide { subdivide }
+import ./twists
+
+pub fn grow(recipe: Recipe, max_edges: Size) -> Mesh {
+  claim if succeeds {
+    result.counts() == predict(recipe) and result.edges.size <= max_edges
+  }
+
+  claim if fails { plant never called and Sprout.apply never called }
+
+  expected = stages(recipe) catch TooLarge(_) { fail TooLarge { edges: none, max_edges } }
+  edges = expected[recipe.steps.size].edges
+  if edges > max_edges { fail TooLarge { edges, max_edges } }
+
+  var sprout = Sprout { mesh: plant(recipe.seed) }
+  for index, step in recipe.steps {
+    invariant sprout.counts() == expected[index]
+
+    sprout.apply(step)
+  }
+
+  sprout.flip()
+  sprout.mesh
+}
+
+fn plant(seed: Seed) -> Mesh {
+  claim result.counts() == seed_counts(seed)
+
+  var mesh = match seed {
+    :tetrahedron => seeds.pyramid(3)
+    :cube => seeds.prism(4)
+    :octahedron => flips.dual(seeds.prism(4))
+    :dodecahedron => flips.dual(seeds.icosahedron())
+    :icosahedron => seeds.icosahedron()
+    :prism(n) => seeds.prism(n)
+    :antiprism(n) => seeds.antiprism(n)
+    :pyramid(n) => seeds.pyramid(n)
+  }
+
+  round_off(edit mesh)
+  mesh
+}
+
+// A solid that's partway through its recipe. Duals and reflections wait until the mesh is needed,
+// so that pairs of them cancel. Each dual blurs the shape, and a long run of them would cave it in.
+type Sprout { mesh: Mesh, owes_dual: Bool = false, owes_reflection: Bool = false }
+
+spec fn Sprout.counts(self) -> Counts {
+  counts = @mesh.counts()
+  if @owes_dual {
+    Counts { ..counts, corners: counts.faces, faces: counts.corners }
+  } else {
+    counts
+  }
+}
+
+fn Sprout.apply(edit self, step: Step) {
+  proved require can_apply(step, @counts())
+  claim @counts() == counts_after(step, (old self).counts())
+
+  match step {
+    :dual => @owes_dual = not @owes_dual
+    :reflect => @owes_reflection = not @owes_reflection
+    :kis => @refine(cuts.kis)
+    :truncate => @refine(cuts.truncate)
+    :ambo => @refine(cuts.ambo)
+    :chamfer => @refine(cuts.chamfer)
+    :gyro => @refine(twists.gyro)
+    :propeller => @refine(twists.propeller)
+    :whirl => @refine(twists.whirl)
+    :subdivide(1) => {}
+    :subdivide(n) => @refine(parent => subdivide(parent, n))
+  }
+}
+
+// Starting each step from a round solid keeps a long recipe from shrinking.
+inline fn Sprout.refine(edit self, step: fn(Mesh) -> Child) {
+  @flip()
+  round_off(edit @mesh)
+  @mesh = step(@mesh).mesh
+  open_folds(edit @mesh)
+}
+
+fn Sprout.flip(edit self) {
+  claim @mesh.counts() == (old self).counts() and not @owes_dual
+
+  if replace(edit @owes_dual, false) {
+    round_off(edit @mesh)
+    @mesh = flips.dual(@mesh)
+    open_folds(edit @mesh)
+  }
+
+  if replace(edit @owes_reflection, false) { @mesh = flips.reflect(@mesh) }
+}

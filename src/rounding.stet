@@ -1,0 +1,59 @@
+// Keeps a solid's faces spread over the sphere, with none of them folded over its neighbors.
+
+import ./mesh { Face, Mesh, Point, onto_sphere }
+
+// Of thousands of lopsided recipes that were tried, none needed half as many.
+const max_smoothing_rounds = 200
+
+// Moves every corner straight out to the unit sphere.
+internal fn round_off(edit mesh: Mesh) { mesh.move_corners(mesh.corners.map(onto_sphere)) }
+
+// Whether, seen from the origin, any side fails to go counterclockwise around the face's middle.
+internal fn is_folded(mesh: Mesh, face: Face) -> Bool {
+  middle = mesh.middle(face)
+  var from = mesh.corners[face.corners[face.corners.size - 1]] - middle
+  for corner in face.corners {
+    to = mesh.corners[corner] - middle
+    if not (from.cross(to).dot(middle) > 0.0) { return true }
+    from = to
+  }
+
+  false
+}
+
+// A step can fold the thin faces of a lopsided solid. This pulls their corners toward their
+// neighbors until they open out, and leaves a mesh with no folds as it is.
+internal fn open_folds(edit mesh: Mesh) {
+  claim mesh.counts() == (old mesh).counts()
+
+  var is_loose = List.filled(mesh.corners.size, false)
+  for _ in 0..max_smoothing_rounds {
+    invariant mesh.counts() == (old mesh).counts()
+
+    var has_folds = false
+    for face in mesh.faces {
+      if not is_folded(mesh, face) { continue }
+      has_folds = true
+      for corner in face.corners { is_loose[corner] = true }
+    }
+
+    if not has_folds { return }
+    mesh.move_corners(smoothed(mesh, is_loose))
+  }
+}
+
+// All the corners move at once, so that the solid keeps its symmetry.
+fn smoothed(mesh: Mesh, is_loose: [Bool]) -> List<Point> {
+  var pulls = List.filled(mesh.corners.size, Point.zero())
+  for edge in mesh.edges {
+    sum = mesh.corners[edge.from] + mesh.corners[edge.to]
+    pulls[edge.from] += sum
+    pulls[edge.to] += sum
+  }
+
+  List.filled_by(pulls.size, at => if is_loose[at] {
+    onto_sphere(pulls[at])
+  } else {
+    mesh.corners[at]
+  })
+}
