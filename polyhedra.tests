@@ -1,4 +1,4 @@
-import ./src/checks { expect_closed, expect_outward }
+import ./src/checks { expect_closed, expect_outward, face_kinds }
 
 const small_seeds: List<Seed> = [
   :tetrahedron,
@@ -23,6 +23,14 @@ const all_steps: List<Step> = [
   :whirl,
   :subdivide(1),
   :subdivide(3),
+  :join,
+  :needle,
+  :zip,
+  :expand,
+  :ortho,
+  :bevel,
+  :meta,
+  :snub,
 ]
 
 // Returns false if the recipe is refused, as it should be, for subdividing more than triangles.
@@ -98,4 +106,19 @@ test "thin faces don't fold over" {
   ] {
     expect builds_as_predicted(recipe)
   }
+}
+
+fn faces_of(seed: Seed, step: Step) -> List<(Int, Int)> {
+  face_kinds(build(Recipe { seed, steps: [step] }).mesh)
+}
+
+test "the combined steps give their well-known faces" {
+  expect faces_of(:cube, :join) == [(4, 12)]
+  expect faces_of(:cube, :needle) == [(3, 24)]
+  expect faces_of(:cube, :zip) == [(4, 6), (6, 8)]
+  expect faces_of(:dodecahedron, :expand) == [(3, 20), (4, 30), (5, 12)]
+  expect faces_of(:dodecahedron, :ortho) == [(4, 60)]
+  expect faces_of(:dodecahedron, :bevel) == [(4, 30), (6, 20), (10, 12)]
+  expect faces_of(:dodecahedron, :meta) == [(3, 120)]
+  expect faces_of(:dodecahedron, :snub) == [(3, 80), (5, 12)]
 }

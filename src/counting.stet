@@ -101,6 +101,14 @@ internal fn counts_after(step: Step, before: Counts) -> Counts? {
     :gyro => countable(corners + 2 * edges + faces, 5 * edges, 2 * edges)
     :propeller => countable(corners + 2 * edges, 5 * edges, 2 * edges + faces)
     :whirl => countable(corners + 4 * edges, 7 * edges, 2 * edges + faces)
+    :join => countable(corners + faces, 2 * edges, edges)
+    :needle => countable(corners + faces, 3 * edges, 2 * edges)
+    :zip => countable(2 * edges, 3 * edges, corners + faces)
+    :expand => countable(2 * edges, 4 * edges, corners + edges + faces)
+    :ortho => countable(corners + edges + faces, 4 * edges, 2 * edges)
+    :bevel => countable(4 * edges, 6 * edges, corners + edges + faces)
+    :meta => countable(corners + edges + faces, 6 * edges, 4 * edges)
+    :snub => countable(2 * edges, 5 * edges, corners + 2 * edges + faces)
     :subdivide(n) => {
       scale = try n.checked_mul(n)
       new_edges = try Size.of(try edges.checked_mul(scale))

@@ -69,26 +69,76 @@ fn Sprout.apply(edit self, step: Step) {
   claim @counts() == counts_after(step, (old self).counts())
 
   match step {
-    :dual => @owes_dual = not @owes_dual
+    :dual => @dual()
     :reflect => @owes_reflection = not @owes_reflection
-    :kis => @refine(cuts.kis)
-    :truncate => @refine(cuts.truncate)
-    :ambo => @refine(cuts.ambo)
-    :chamfer => @refine(cuts.chamfer)
-    :gyro => @refine(twists.gyro)
-    :propeller => @refine(twists.propeller)
-    :whirl => @refine(twists.whirl)
     :subdivide(1) => {}
-    :subdivide(n) => @refine(parent => subdivide(parent, n))
+    :kis | :truncate | :ambo | :chamfer | :gyro | :propeller | :whirl | :subdivide(_) =>
+      @refine(step)
+    :join => {
+      @refine(:ambo)
+      @dual()
+    }
+    :needle => {
+      @dual()
+      @refine(:kis)
+    }
+    :zip => {
+      @refine(:kis)
+      @dual()
+    }
+    :expand => {
+      @refine(:ambo)
+      @refine(:ambo)
+    }
+    :ortho => {
+      @refine(:ambo)
+      @refine(:ambo)
+      @dual()
+    }
+    :bevel => {
+      @refine(:ambo)
+      @refine(:truncate)
+    }
+    :meta => {
+      @refine(:ambo)
+      @refine(:truncate)
+      @dual()
+    }
+    :snub => {
+      @refine(:gyro)
+      @dual()
+    }
   }
 }
 
+fn Sprout.dual(edit self) { @owes_dual = not @owes_dual }
+
 // Starting each step from a round solid keeps a long recipe from shrinking.
-inline fn Sprout.refine(edit self, step: fn(Mesh) -> Child) {
+fn Sprout.refine(edit self, step: Step) {
+  proved require can_apply(step, @counts())
+  claim @counts() == counts_after(step, (old self).counts())
+
   @flip()
   round_off(edit @mesh)
-  @mesh = step(@mesh).mesh
+  @mesh = draw(step, @mesh).mesh
   open_folds(edit @mesh)
+}
+
+fn draw(step: Step, parent: Mesh) -> Child {
+  proved require can_apply(step, parent.counts())
+  claim result.mesh.counts() == counts_after(step, parent.counts())
+
+  match step {
+    :kis => cuts.kis(parent)
+    :truncate => cuts.truncate(parent)
+    :ambo => cuts.ambo(parent)
+    :chamfer => cuts.chamfer(parent)
+    :gyro => twists.gyro(parent)
+    :propeller => twists.propeller(parent)
+    :whirl => twists.whirl(parent)
+    :subdivide(n) => subdivide(parent, n)
+    else => panic("the other steps are made of these and duals")
+  }
 }
 
 fn Sprout.flip(edit self) {

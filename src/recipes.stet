@@ -24,6 +24,14 @@ pub type Step =
   | propeller
   | whirl
   | subdivide(Frequency)
+  | join
+  | needle
+  | zip
+  | expand
+  | ortho
+  | bevel
+  | meta
+  | snub
 
 // The steps are in the order that they're applied.
 pub data Recipe { seed: Seed, steps: List<Step> = [] }
