@@ -5,6 +5,7 @@ pub module
 import ./src/counting
 import ./src/growing
 import ./src/mesh
+import ./src/notation
 import ./src/recipes
 import ./src/seeds
 import ./src/subdivide
@@ -19,8 +20,13 @@ pub type Frequency = subdivide.Frequency
 pub type Seed = recipes.Seed
 pub type Step = recipes.Step
 pub type Recipe = recipes.Recipe
+pub type BadNotation = notation.BadNotation
+pub type NotationProblem = notation.NotationProblem
 pub type TooLarge = counting.TooLarge
 pub type NotTriangles = counting.NotTriangles
+
+// Reads a recipe in Conway's notation, such as "tI" or "du3A3". Its steps go from right to left.
+pub fn parse(text: Str) -> Recipe fails BadNotation { notation.parse(text) }
 
 // Returns the counts that `build` would give, without building anything.
 pub fn predict(recipe: Recipe) -> Counts fails TooLarge | NotTriangles { counting.predict(recipe) }
