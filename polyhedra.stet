@@ -3,7 +3,9 @@
 pub module
 
 import ./src/counting
+import ./src/draft
 import ./src/growing
+import ./src/lineage { Lineage }
 import ./src/mesh
 import ./src/notation
 import ./src/recipes
@@ -15,6 +17,7 @@ pub type Edge = mesh.Edge
 pub type Face = mesh.Face
 pub type Mesh = mesh.Mesh
 pub type Counts = mesh.Counts
+pub type Element = draft.Element
 pub type Sides = seeds.Sides
 pub type Frequency = subdivide.Frequency
 pub type Seed = recipes.Seed
@@ -33,7 +36,7 @@ pub fn predict(recipe: Recipe) -> Counts fails TooLarge | NotTriangles { countin
 
 pub const default_max_edges = 1_000_000
 
-pub type Solid { pub readonly mesh: Mesh }
+pub type Solid { pub readonly mesh: Mesh, lineage: Lineage }
 
 // Builds the connections, and a rough shape. A recipe with more than `max_edges` edges is refused
 // before any of it is built.
@@ -42,5 +45,15 @@ pub fn build(recipe: Recipe, max_edges: Size = default_max_edges) -> Solid
   claim if succeeds { result.mesh.counts() == predict(recipe) }
   claim succeeds == (predict(recipe) succeeds and predict(recipe).edges <= max_edges)
 
-  Solid { mesh: growing.grow(recipe, max_edges) }
+  grown = growing.grow(recipe, max_edges)
+  Solid { mesh: grown.mesh, lineage: grown.lineage }
+}
+
+// Traces a face back to the seed. Item i is the corner, edge or face that it grew from in the solid
+// that the recipe's first i steps build. So the first is part of the seed, and the last is the
+// face.
+pub fn Solid.ancestry(self, face: Size) -> List<Element> {
+  require face < @mesh.faces.size
+
+  @lineage.trace(:face(face))
 }

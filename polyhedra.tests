@@ -1,4 +1,4 @@
-import ./src/checks { expect_closed, expect_outward, face_kinds }
+import ./src/checks { expect_closed, expect_outward, face_kinds, middle }
 
 const small_seeds: List<Seed> = [
   :tetrahedron,
@@ -122,3 +122,81 @@ test "the combined steps give their well-known faces" {
   expect faces_of(:dodecahedron, :meta) == [(3, 120)]
   expect faces_of(:dodecahedron, :snub) == [(3, 80), (5, 12)]
 }
+
+fn elements(mesh: Mesh) -> List<Element> {
+  var all = List<Element>()
+  for index in 0..mesh.corners.size { all.push(:corner(index)) }
+  for index in 0..mesh.edges.size { all.push(:edge(index)) }
+  for index in 0..mesh.faces.size { all.push(:face(index)) }
+  all
+}
+
+fn kind(element: Element) -> Str {
+  match element {
+    :corner(_) => "corner"
+    :edge(_) => "edge"
+    :face(_) => "face"
+  }
+}
+
+fn direction(mesh: Mesh, element: Element) -> Point {
+  point = match element {
+    :corner(index) => mesh.corners[index]
+    :edge(index) => mesh.corners[mesh.edges[index].from] + mesh.corners[mesh.edges[index].to]
+    :face(index) => middle(mesh, mesh.faces[index])
+  }
+
+  point / point.length()
+}
+
+test "on a regular seed, each part comes from the nearest part of its ancestor's kind" {
+  seed = each(small_seeds[..5])
+  step = each(all_steps)
+  parent = build(Recipe { seed }).mesh
+  child = build(Recipe { seed, steps: [step] }) catch NotTriangles(_) { return }
+  for element in elements(child.mesh) {
+    var place = direction(child.mesh, element)
+    if step == :reflect { place.y = -place.y }
+    ancestor = child.lineage.trace(element)[0]
+    for rival in elements(parent).filter(other => kind(other) == kind(ancestor)) {
+      expect place.dot(direction(parent, rival)) <= place.dot(direction(parent, ancestor)) + 1e-9
+    }
+  }
+}
+
+test "each ancestor is a part of the solid that the steps so far build, and has the same ancestry" {
+  recipe = Recipe { seed: :pyramid(4), steps: [each(all_steps), :dual, each(all_steps)] }
+  solid = build(recipe) catch NotTriangles(_) { return }
+  for count in 0..=3 {
+    earlier = build(Recipe { ..recipe, steps: recipe.steps[..count] })
+    parts = elements(earlier.mesh)
+    for face in 0..solid.mesh.faces.size by 7 {
+      ancestry = solid.ancestry(face)
+      expect ancestry.size == 4 and ancestry[3] == :face(face) and parts.has(ancestry[count])
+      expect earlier.lineage.trace(ancestry[count]) == ancestry[..=count]
+    }
+  }
+}
+
+// Counts the faces that have each number of sides and each line of descent.
+fn families(text: Str) -> List<Text> {
+  solid = build(parse(text))
+  var counts = Map<Text, Int>()
+  for index, face in solid.mesh.faces {
+    counts.increment("{face.corners.size} {solid.ancestry(index).map(kind).join("-")}")
+  }
+
+  counts.map((family, count) => "{family} x{count}").sorted()
+}
+
+expect families("C") == ["4 face x6"]
+expect families("bC") == ["4 edge-face x12", "6 corner-face x8", "8 face-face x6"]
+expect families("mC") == ["3 face-face x48"]
+expect families("sC") == ["3 corner-face x8", "3 edge-face x24", "4 face-face x6"]
+expect families("aaC") == ["3 corner-face-face x8", "4 edge-corner-face x12", "4 face-face-face x6"]
+
+expect families("du3I")
+  == ["5 corner-corner-face x12", "6 edge-corner-face x60", "6 face-corner-face x20"]
+
+expect families("ctT")
+  == ["3 corner-face-face x4", "6 edge-edge-face x6", "6 face-edge-face x12", "6 face-face-face x4"]

@@ -4,6 +4,7 @@ import ./counting { TooLarge, can_apply, counts_after, predict, seed_counts, sta
 import ./cuts
 import ./draft { Child }
 import ./flips
+import ./lineage { Lineage }
 import ./mesh { Counts, Mesh }
 import ./recipes { Recipe, Seed, Step }
 import ./rounding { round_off, open_folds }
@@ -11,9 +12,11 @@ import ./seeds
 import ./subdivide { subdivide }
 import ./twists
 
-pub fn grow(recipe: Recipe, max_edges: Size) -> Mesh {
+pub data Grown { mesh: Mesh, lineage: Lineage }
+
+pub fn grow(recipe: Recipe, max_edges: Size) -> Grown {
   claim if succeeds {
-    result.counts() == predict(recipe) and result.edges.size <= max_edges
+    result.mesh.counts() == predict(recipe) and result.mesh.edges.size <= max_edges
   }
 
   claim if fails { plant never called and Sprout.apply never called }
@@ -26,11 +29,12 @@ pub fn grow(recipe: Recipe, max_edges: Size) -> Mesh {
   for index, step in recipe.steps {
     invariant sprout.counts() == expected[index]
 
+    sprout.lineage.start_step()
     sprout.apply(step)
   }
 
   sprout.flip()
-  sprout.mesh
+  Grown { mesh: sprout.mesh, lineage: sprout.lineage }
 }
 
 fn plant(seed: Seed) -> Mesh {
@@ -53,7 +57,12 @@ fn plant(seed: Seed) -> Mesh {
 
 // A solid that's partway through its recipe. Duals and reflections wait until the mesh is needed,
 // so that pairs of them cancel. Each dual blurs the shape, and a long run of them would cave it in.
-type Sprout { mesh: Mesh, owes_dual: Bool = false, owes_reflection: Bool = false }
+type Sprout {
+  mesh: Mesh,
+  lineage: Lineage = Lineage.new(),
+  owes_dual: Bool = false,
+  owes_reflection: Bool = false,
+}
 
 spec fn Sprout.counts(self) -> Counts {
   counts = @mesh.counts()
@@ -111,7 +120,10 @@ fn Sprout.apply(edit self, step: Step) {
   }
 }
 
-fn Sprout.dual(edit self) { @owes_dual = not @owes_dual }
+fn Sprout.dual(edit self) {
+  @owes_dual = not @owes_dual
+  @lineage.record(:swapped)
+}
 
 // Starting each step from a round solid keeps a long recipe from shrinking.
 fn Sprout.refine(edit self, step: Step) {
@@ -120,7 +132,9 @@ fn Sprout.refine(edit self, step: Step) {
 
   @flip()
   round_off(edit @mesh)
-  @mesh = draw(step, @mesh).mesh
+  Child { mesh, origins } = take draw(step, @mesh)
+  @lineage.record(:drawn(origins))
+  @mesh = mesh
   open_folds(edit @mesh)
 }
 
