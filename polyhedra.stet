@@ -9,6 +9,7 @@ import ./src/lineage { Lineage }
 import ./src/mesh
 import ./src/notation
 import ./src/recipes
+import ./src/relaxing
 import ./src/seeds
 import ./src/subdivide
 
@@ -23,10 +24,13 @@ pub type Frequency = subdivide.Frequency
 pub type Seed = recipes.Seed
 pub type Step = recipes.Step
 pub type Recipe = recipes.Recipe
+pub type Goal = relaxing.Goal
+pub type Tolerance = relaxing.Tolerance
 pub type BadNotation = notation.BadNotation
 pub type NotationProblem = notation.NotationProblem
 pub type TooLarge = counting.TooLarge
 pub type NotTriangles = counting.NotTriangles
+pub type NotRelaxed = relaxing.NotRelaxed
 
 // Reads a recipe in Conway's notation, such as "tI" or "du3A3". Its steps go from right to left.
 pub fn parse(text: Str) -> Recipe fails BadNotation { notation.parse(text) }
@@ -57,3 +61,22 @@ pub fn Solid.ancestry(self, face: Size) -> List<Element> {
 
   @lineage.trace(:face(face))
 }
+
+// Returns the solid with its corners moved to meet the goal, or fails if they're still further from
+// it than the tolerance, which is a fraction of the radius. Its connections and ancestry don't
+// change.
+pub fn Solid.relax(take self, goal: Goal, tolerance: Tolerance = 1e-9) -> Solid fails NotRelaxed {
+  claim if succeeds { relaxing.meets(result.mesh, goal, tolerance) }
+  claim if succeeds {
+    result.mesh.edges == old @mesh.edges
+      and result.mesh.faces == old @mesh.faces
+      and result.mesh.corners.size == old @mesh.corners.size
+      and identical(result.lineage, old @lineage)
+  }
+
+  Solid { mesh, lineage } = take self
+  Solid { mesh: relaxing.relax(mesh, goal, tolerance), lineage }
+}
+
+// Returns how far the solid is from a goal, as `relax` measures it.
+pub fn Solid.deviation(self, goal: Goal) -> F64 { relaxing.deviation(@mesh, goal) }

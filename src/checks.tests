@@ -1,6 +1,7 @@
 // Checks that the tests share. They work from the faces' corners, as a program that loads the mesh
 // would, and use none of the package's own logic.
 
+import math { pi }
 import ./mesh { Face, Mesh, Point }
 
 // Expects one surface with no holes, fins, doubled edges or pinched corners, shaped like a ball.
@@ -82,4 +83,21 @@ pub fn face_kinds(mesh: Mesh) -> List<(Int, Int)> {
   var counts = Map<Int, Int>()
   for face in mesh.faces { counts.increment(face.corners.size) }
   counts.map((sides, count) => (sides, count)).sorted()
+}
+
+// Expects the faces, as seen from the origin, to cover the sky exactly once.
+pub fn expect_single_cover(mesh: Mesh) {
+  var total = 0.0
+  for face in mesh.faces {
+    c = middle(mesh, face).normalize_or_zero()
+    for at, corner in face.corners {
+      a = mesh.corners[corner].normalize_or_zero()
+      b = mesh.corners[face.corners[(at + 1) % face.corners.size]].normalize_or_zero()
+      solid_angle = 2.0 * a.dot(b.cross(c)).atan2(1.0 + a.dot(b) + b.dot(c) + c.dot(a))
+      expect solid_angle > 0.0
+      total += solid_angle
+    }
+  }
+
+  expect is_near(total, 4.0 * pi)
 }

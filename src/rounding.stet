@@ -24,12 +24,11 @@ internal fn is_folded(mesh: Mesh, face: Face) -> Bool {
 // A step can fold the thin faces of a lopsided solid. This pulls their corners toward their
 // neighbors until they open out, and leaves a mesh with no folds as it is.
 internal fn open_folds(edit mesh: Mesh) {
-  claim mesh.counts() == (old mesh).counts()
+  claim mesh.corners.size == old mesh.corners.size
+  claim mesh.edges == old mesh.edges and mesh.faces == old mesh.faces
 
   var is_loose = List.filled(mesh.corners.size, false)
   for _ in 0..max_smoothing_rounds {
-    invariant mesh.counts() == (old mesh).counts()
-
     var has_folds = false
     for face in mesh.faces {
       if not is_folded(mesh, face) { continue }
