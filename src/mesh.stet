@@ -149,6 +149,8 @@ internal fn Mesh.move_corners(edit self, take corners: List<Point>) {
   @corners = corners
 }
 
+pub fn Mesh.length(self, edge: Edge) -> F64 { (@corners[edge.to] - @corners[edge.from]).length() }
+
 // The mean of a face's corners.
 pub fn Mesh.middle(self, face: Face) -> Point {
   var sum = Point.zero()
