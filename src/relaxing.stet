@@ -1,12 +1,13 @@
 // Moves a solid's corners toward a goal, and then measures whether they got there. The measuring
 // takes nothing on trust from the moving.
 
-import ./mesh { Mesh, Point }
+import ./canonical { canonical_corners }
+import ./mesh { Edge, Face, Mesh, Point }
 import ./rounding { is_folded, open_folds, round_off }
 
-pub type Goal =
-  // Every corner is on the unit sphere.
-  | sphere
+// With `flat_faces`, every face is flat and every edge touches the unit sphere. With `sphere`,
+// every corner is on it.
+pub type Goal = flat_faces | sphere
 
 // A distance, in the same units as the lengths that it applies to.
 pub type Tolerance = F64 where it >= 0.0 and it.is_finite()
@@ -26,6 +27,8 @@ NotRelaxed is Shown {
 
 pub spec fn meets(mesh: Mesh, goal: Goal, tolerance: F64) -> Bool {
   (every face in mesh.faces { not is_folded(mesh, face) }) and match goal {
+    :flat_faces => mesh.faces.all(face => warp(mesh, face) <= tolerance)
+      and mesh.edges.all(edge => gap(mesh, edge) <= tolerance)
     :sphere => every corner in mesh.corners { (corner.length() - 1.0).abs() <= tolerance }
   }
 }
@@ -39,6 +42,7 @@ pub fn relax(take mesh: Mesh, goal: Goal, tolerance: Tolerance) -> Mesh {
   claim if succeeds { result.corners.size == old mesh.corners.size }
 
   match goal {
+    :flat_faces => mesh.move_corners(canonical_corners(mesh))
     :sphere => {
       round_off(edit mesh)
       open_folds(edit mesh)
@@ -56,8 +60,30 @@ pub fn deviation(mesh: Mesh, goal: Goal) -> F64 {
 
   if mesh.faces.any(face => is_folded(mesh, face)) { return F64.infinity() }
   match goal {
+    :flat_faces => max(
+      largest(mesh.faces.map(face => warp(mesh, face))),
+      largest(mesh.edges.map(edge => gap(mesh, edge))),
+    )
     :sphere => largest(mesh.corners.map(distance_from_sphere))
   }
+}
+
+// How far a face's furthest corner is from the plane through its middle.
+fn warp(mesh: Mesh, face: Face) -> F64 {
+  middle = mesh.middle(face)
+  offsets = face.corners.map(corner => mesh.corners[corner] - middle)
+  var area = Point.zero()
+  for at, offset in offsets { area += offset.cross(offsets[(at + 1) % offsets.size]) }
+  normal = area.normalize() else return F64.infinity()
+  largest(offsets.map(offset => offset.dot(normal).abs()))
+}
+
+// How far an edge is from just touching the sphere.
+fn gap(mesh: Mesh, edge: Edge) -> F64 {
+  from = mesh.corners[edge.from]
+  along = mesh.corners[edge.to] - from
+  nearest = from + along * (-from.dot(along) / along.length_squared()).clamp(0.0, 1.0)
+  distance_from_sphere(nearest)
 }
 
 fn distance_from_sphere(point: Point) -> F64 { (point.length() - 1.0).abs() }

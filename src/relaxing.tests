@@ -1,7 +1,8 @@
 import vectors { vec3 }
-import ./checks { edge_lengths, expect_single_cover, is_near }
+import ./checks { area, edge_lengths, expect_single_cover, has_equal_edges, is_near }
 import ./growing { grow }
 import ./notation { parse }
+import ./recipes { Recipe, Seed, Step }
 
 fn rough(text: Str) -> Mesh { grow(parse(text), 100_000).mesh }
 
@@ -51,4 +52,80 @@ test "a folded or broken shape meets no tolerance" {
   cube = rough("C")
   point = each(cube.corners[6], cube.corners[1], vec3(0.0 / 0.0, 0.0, 0.0))
   expect deviation(with_corner(cube, 0, point), each(Goal.all)) == F64.infinity()
+}
+
+fn flat(text: Str) -> Mesh { relax(rough(text), :flat_faces, 1e-12) }
+
+// Each face's corners are in its plane, every other corner is below it, and the nearest point of
+// each edge's line is on the sphere.
+fn expect_canonical(mesh: Mesh) {
+  for face in mesh.faces {
+    normal = area(mesh, face).normalize_or_zero()
+    for index, corner in mesh.corners {
+      height = (corner - mesh.corners[face.corners[0]]).dot(normal)
+      expect if face.corners.has(index) { is_near(height, 0.0) } else { height < 0.0 }
+    }
+  }
+
+  for edge in mesh.edges {
+    (from, to) = (mesh.corners[edge.from], mesh.corners[edge.to])
+    expect is_near(from.cross(to).length() / (to - from).length(), 1.0)
+  }
+}
+
+test "relaxing to flat faces gives a convex solid whose edges touch the sphere" {
+  expect_canonical(
+    flat(each("T", "Y4", "Y30", "P50", "kkkC", "tttT", "dtwO", "du4I", "pcA5", "rgY7"))
+  )
+}
+
+test "any short recipe relaxes to either goal" (seed: Seed, steps: [Step; 2]) {
+  mesh = grow(Recipe { seed, steps }, 600).mesh catch _ { return }
+  expect_canonical(relax(mesh, :flat_faces, 1e-9))
+  expect_single_cover(relax(mesh, :sphere, 1e-9))
+}
+
+const archimedean: List<Text> = [
+  "tT", "aC", "tC", "tO", "eC", "bC", "sC", "aD", "tD", "tI", "eD", "bD", "sD",
+]
+
+test "the Archimedean solids come out with equal edges, and their duals as fair dice" {
+  text = each(archimedean)
+  expect has_equal_edges(flat(text))
+
+  die = flat("d{text}")
+  areas = die.faces.map(face => area(die, face).length())
+  expect areas.all(size => is_near(size, areas[0]))
+}
+
+test "the snub cube has its published proportions" {
+  // Its edges touch a sphere whose radius is 1.24722317 edges.
+  expect is_near(1.0 / edge_lengths(flat("sC"))[0], 1.24722317, 1e-8)
+}
+
+test "a solid isn't turned or mirrored as it's flattened" {
+  text = each("C", "I", "aD", "P7", "Y5")
+  before = rough(text)
+  for index, corner in flat(text).corners {
+    expect corner.normalize_or_zero().dot(before.corners[index].normalize_or_zero()) > 0.9
+  }
+
+  expect is_near(flat("Y5").corners[5].xy().length(), 0.0)
+  mirrored = flat("rgD").corners
+  for index, corner in flat("gD").corners {
+    expect is_near((vec3(corner.x, -corner.y, corner.z) - mirrored[index]).length(), 0.0)
+  }
+}
+
+test "the deviation from flat faces counts warped faces, and edges that miss the sphere" {
+  cube = flat("C")
+  var larger = copy cube
+  larger.move_corners(cube.corners.map(corner => corner * 1.25))
+  expect is_near(deviation(larger, :flat_faces), 0.25)
+
+  // Lifting one corner of a square leaves each a quarter as far from the plane between them.
+  lifted = with_corner(cube, 0, cube.corners[0] + vec3(0.0, 0.0, 1e-4))
+  expect is_near(warp(lifted, lifted.faces[4]), 0.25e-4)
+  expect deviation(lifted, :flat_faces) >= 0.25e-4
+  expect relax(rough("gD"), :flat_faces, 0.0) fails NotRelaxed { .. }
 }
