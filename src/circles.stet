@@ -48,11 +48,38 @@ fn circle_sizes(mesh: Mesh, sides: [Side], pole: Edge) -> List<F64> {
     }
   }
 
-  logs = log_radii(crossings, turns)
+  var guesses = List<F64>()
+  for circle, guess in guess_sizes(mesh, sides, pole) {
+    if not lines.has(circle) { guesses.push(guess) }
+  }
+
+  logs = log_radii(crossings, turns, guesses)
   List.filled_by(
     turns.size + 4,
     at => without_lines(at, lines).map(n => logs[n]) else F64.infinity(),
   )
+}
+
+// Estimates the same logarithms from the mesh's own shape, which saves the solver most of its
+// steps. The projection magnifies by the inverse square of the distance from the pole, and a circle
+// is as large as the part of it that's magnified most.
+fn guess_sizes(mesh: Mesh, sides: [Side], pole: Edge) -> List<F64> {
+  pole_place = mesh.corners[pole.from].mix(mesh.corners[pole.to], 0.5)
+  middles = mesh.faces.map(face => mesh.middle(face))
+  var radii = List.filled(mesh.corners.size + mesh.faces.size, 0.0)
+  for side in sides {
+    touch = mesh.corners[side.from].mix(mesh.corners[side.to], 0.5)
+    for (circle, center) in [
+      (side.from, mesh.corners[side.from]),
+      (mesh.corners.size + side.face, middles[side.face]),
+    ] {
+      radius =
+        (touch - center).length() / ((touch - pole_place).length() * (center - pole_place).length())
+      radii[circle] = max(radii[circle], radius)
+    }
+  }
+
+  radii.map(radius => radius.ln())
 }
 
 // Renumbers a circle as if the lines weren't there, or returns none for a line.

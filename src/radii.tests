@@ -5,7 +5,7 @@ import ./checks { is_near }
 fn angle_covered(radius: F64, other: F64) -> F64 { 2.0 * (other / radius.hypot(other)).asin() }
 
 test "two circles that have to cover 60 and 120 degrees are in the ratio of the root of 3" {
-  logs = log_radii([Crossing { a: 0, b: 1 }], [pi / 3.0, 2.0 * pi / 3.0])
+  logs = log_radii([Crossing { a: 0, b: 1 }], [pi / 3.0, 2.0 * pi / 3.0], [0.0, 0.0])
   expect is_near((logs[0] - logs[1]).exp(), F64(3.0).sqrt(), 1e-14)
 }
 
@@ -20,7 +20,7 @@ test "radii are recovered from their angles" (sizes: [u8; 12]) {
     }
   }
 
-  logs = log_radii(crossings, turns)
+  logs = log_radii(crossings, turns, List.filled(12, 0.0))
   for at in 0..12 {
     expect is_near(logs[at] - logs[0], (radii[at] / radii[0]).ln(), 1e-8)
   }
