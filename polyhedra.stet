@@ -8,6 +8,7 @@ import ./src/growing
 import ./src/lineage { Lineage }
 import ./src/mesh
 import ./src/notation
+import ./src/parts
 import ./src/recipes
 import ./src/relaxing
 import ./src/seeds
@@ -26,6 +27,8 @@ pub type Step = recipes.Step
 pub type Recipe = recipes.Recipe
 pub type Goal = relaxing.Goal
 pub type Tolerance = relaxing.Tolerance
+pub type Length = parts.Length
+pub type Part = parts.Part
 pub type BadNotation = notation.BadNotation
 pub type NotationProblem = notation.NotationProblem
 pub type TooLarge = counting.TooLarge
@@ -80,3 +83,20 @@ pub fn Solid.relax(take self, goal: Goal, tolerance: Tolerance = 1e-9) -> Solid 
 
 // Returns how far the solid is from a goal, as `relax` measures it.
 pub fn Solid.deviation(self, goal: Goal) -> F64 { relaxing.deviation(@mesh, goal) }
+
+// The upper limit only keeps lengths from overflowing.
+pub type Radius = F64 where 0.0 < it <= 1e100
+
+// Returns the length of each edge, if the unit sphere is scaled to this radius.
+pub fn Solid.edge_lengths(self, radius: Radius = 1.0) -> List<Length> {
+  @mesh.edges.map(edge => Length(@mesh.length(edge) * radius))
+}
+
+// Lists the struts to cut, shortest first. Those in one part differ by no more than the tolerance,
+// which is in the same units as the radius.
+pub fn Solid.parts(self, radius: Radius = 1.0, tolerance: Tolerance = 1e-6) -> List<Part> {
+  claim every edge in 0..@mesh.edges.size { parts.times_listed(result, edge) == 1 }
+  claim every part in result { parts.is_sound(part, @edge_lengths(radius), tolerance) }
+
+  parts.group(@edge_lengths(radius), tolerance)
+}

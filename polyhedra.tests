@@ -200,3 +200,18 @@ expect families("du3I")
 
 expect families("ctT")
   == ["3 corner-face-face x4", "6 edge-edge-face x6", "6 face-edge-face x12", "6 face-face-face x4"]
+
+fn cut_list(parts: [Part]) -> List<Text> {
+  parts.map(part => "{part.edges.size} x {part.length().to_fixed(1)}")
+}
+
+test "a dome's parts are scaled to its radius, and merge as the tolerance grows" {
+  dome = build(parse("u3I")).relax(:sphere)
+  expect cut_list(dome.parts(radius: 1000.0)) == ["60 x 348.6", "90 x 403.5", "120 x 412.4"]
+  expect cut_list(dome.parts(radius: 1000.0, tolerance: 10.0)) == ["60 x 348.6", "210 x 408.0"]
+}
+
+test "rounding doesn't split struts that symmetry makes equal" {
+  expect build(parse("sD")).relax(:flat_faces).parts().size == 1
+  expect build(parse("wwD")).relax(each(Goal.all)).parts().all(part => part.edges.size % 30 == 0)
+}
