@@ -19,3 +19,21 @@
 5. If I'm told that a shape is relaxed, it really is within my tolerance.
 6. Every face can be traced, one step at a time, to the part of the seed that it grew from.
 7. Every strut is on the parts list exactly once, among struts whose lengths are within my tolerance.
+
+## Other rules
+- Steps that apply to only some faces or corners, such as `k5`, are refused. Their results can't be
+  predicted from counts alone.
+- Blanks may come between a recipe's terms, but not between a letter and its number.
+- A recipe that's too large and also subdivides other faces than triangles is refused for the
+  subdividing, unless it has too many edges to count before it gets there.
+- Each step starts from its parent's corners pushed out to the sphere, so `u2u2I` and `u4I` have the
+  same counts but different struts.
+- Two duals in a row cancel exactly, and so do two reflections. `u1` changes nothing.
+- If a step folds thin faces over, their corners are smoothed until they open out.
+- In an ancestry, a part comes from the one that it replaces, or else from the edge or the face that
+  it was drawn on. A combined step, such as `e`, counts as one stage.
+- Seeds stand along the z axis, and the icosahedron, the octahedron and pyramids have a corner on top.
+  Relaxing keeps a solid turned as it was.
+- The tolerance of `relax` only decides whether it succeeds. A loose one gives the same shape in the
+  same time.
+- The same recipe and calls always give the same solid.

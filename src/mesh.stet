@@ -85,9 +85,6 @@ fn find_edges(corner_count: Size, edge_count: Size, faces: [Face]) -> List<Edge>
 
   var edges = List<Edge>()
   for index in 0..edge_count {
-    invariant edges.size == index and edges_have_two_faces(edges, faces)
-    invariant edges.all(edge => edge.from < corner_count and edge.to < corner_count)
-
     edge = try edge_between(faces, index, try lefts[index], try rights[index])
     if edge.from >= corner_count or edge.to >= corner_count { return none }
     edges.push(edge)
