@@ -201,6 +201,14 @@ expect families("du3I")
 expect families("ctT")
   == ["3 corner-face-face x4", "6 edge-edge-face x6", "6 face-edge-face x12", "6 face-face-face x4"]
 
+// A propeller's blades are drawn on its faces.
+expect families("pC") == ["4 face-face x30"]
+
+// `d` turns a step's corners into faces, and `da` does that to its edges.
+expect families("dcC") == ["3 corner-corner-face x8", "3 face-corner-face x24"]
+expect families("dagC") == ["4 edge-edge-corner-face x36", "4 face-edge-corner-face x24"]
+expect families("dakC") == ["4 edge-edge-corner-face x12", "4 face-edge-corner-face x24"]
+
 fn cut_list(parts: [Part]) -> List<Text> {
   parts.map(part => "{part.edges.size} x {part.length().to_fixed(1)}")
 }
