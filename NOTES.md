@@ -29,6 +29,7 @@
 - Each step starts from its parent's corners pushed out to the sphere, so `u2u2I` and `u4I` have the
   same counts but different struts.
 - Two duals in a row cancel exactly, and so do two reflections. `u1` changes nothing.
+- Seen from outside, `g`, `p` and `w` twist each face counterclockwise, and `s` turns it clockwise.
 - If a step folds thin faces over, their corners are smoothed until they open out.
 - In an ancestry, a part comes from the one that it replaces, or else from the edge or the face that
   it was drawn on. A combined step, such as `e`, counts as one stage.

@@ -120,6 +120,40 @@ fn Sprout.apply(edit self, step: Step) {
   }
 }
 
+// The two steps that README.md says a combined step is made of, in the order that they're applied.
+spec fn spelling(step: Step) -> (Step, Step)? {
+  match step {
+    :snub => (:gyro, :dual)
+    :join => (:ambo, :dual)
+    :needle => (:dual, :kis)
+    :zip => (:kis, :dual)
+    :expand => (:ambo, :ambo)
+    :ortho => (:expand, :dual)
+    :bevel => (:ambo, :truncate)
+    :meta => (:bevel, :dual)
+    else => none
+  }
+}
+
+// A combined step does exactly what its two steps do, both to the shape and to its ancestry.
+pub proof fn combined_steps_are_as_spelled(sprout: Sprout, step: Step, first: Step, second: Step) {
+  require spelling(step) == (first, second)
+  claim if sprout.after(step) returns at_once
+      and sprout.after(first) returns halfway
+      and halfway.after(second) returns in_turn {
+    identical(at_once, in_turn)
+  }
+}
+
+// This is `apply` in a form that a claim can call.
+fn Sprout.after(self, step: Step) -> Sprout {
+  proved require can_apply(step, @counts())
+
+  var next = copy self
+  next.apply(step)
+  next
+}
+
 fn Sprout.dual(edit self) {
   @owes_dual = not @owes_dual
   @lineage.record(:swapped)
