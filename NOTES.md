@@ -27,7 +27,7 @@
 - A recipe that's too large and also subdivides other faces than triangles is refused for the
   subdividing, unless it has too many edges to count before it gets there.
 - Each step starts from its parent's corners pushed out to the sphere, so `u2u2I` and `u4I` have the
-  same counts but different struts.
+  same counts but different struts. A reflection only changes the sign of y.
 - Two duals in a row cancel exactly, and so do two reflections. `u1` changes nothing.
 - Seen from outside, `g`, `p` and `w` twist each face counterclockwise, and `s` turns it clockwise.
 - If a step folds thin faces over, their corners are smoothed until they open out.

@@ -1,4 +1,7 @@
+import vectors { vec3 }
+import ./checks { expect_single_cover, is_near, middle }
 import ./draft { Element }
+import ./mesh { Point }
 import ./notation { parse }
 
 fn grown(text: Str) -> Grown { grow(parse(text), 100_000) }
@@ -51,4 +54,74 @@ test "each twist keeps its hand, and a reflection reverses it" {
 
   // Reflecting the cube first makes no difference, since it's its own mirror image.
   expect is_turned_counterclockwise(grown("{letter}rC").mesh) == is_counterclockwise
+}
+
+fn on_sphere(take mesh: Mesh) -> Mesh {
+  mesh.move_corners(mesh.corners.map(corner => corner / corner.length()))
+  mesh
+}
+
+fn are_near(a: Point, b: Point) -> Bool { is_near((a - b).length(), 0.0) }
+
+// The corners of these parents lie inside the sphere, and not all at the same depth.
+const sunken_parents: List<Text> = ["u2I", "du3T", "tY4", "aP5", "rdwT"]
+
+test "each step starts from its parent's corners pushed out to the sphere" {
+  text = each(sunken_parents)
+  expect grown(text).mesh.corners.any(corner => corner.length() < 0.99)
+  parent = on_sphere(grown(text).mesh)
+
+  (letter, expected) = each(
+    ("k", cuts.kis(parent)),
+    ("t", cuts.truncate(parent)),
+    ("a", cuts.ambo(parent)),
+    ("c", cuts.chamfer(parent)),
+    ("g", twists.gyro(parent)),
+    ("p", twists.propeller(parent)),
+    ("w", twists.whirl(parent)),
+  )
+
+  for at, corner in grown("{letter}{text}").mesh.corners {
+    expect are_near(corner, expected.mesh.corners[at])
+  }
+}
+
+test "a dual's corners are the middles of the faces, once those are pushed out to the sphere" {
+  text = each("u2I", "tY4", "aP5")
+  parent = on_sphere(grown(text).mesh)
+  for at, corner in grown("d{text}").mesh.corners {
+    expect are_near(corner, middle(parent, parent.faces[at]))
+  }
+}
+
+test "a reflection only changes the sign of y, and u1 changes nothing" {
+  text = each(sunken_parents)
+  mirrored = grown(text).mesh.corners.map(corner => vec3(corner.x, -corner.y, corner.z))
+  for at, corner in grown("r{text}").mesh.corners { expect are_near(corner, mirrored[at]) }
+  expect grown("u1u2I").mesh == grown("u2I").mesh
+}
+
+test "every seed starts on the sphere, with a corner or the middle of a face on top" {
+  (text, has_corner_on_top) = each(
+    ("T", true),
+    ("O", true),
+    ("I", true),
+    ("Y7", true),
+    ("C", false),
+    ("D", false),
+    ("P7", false),
+    ("A7", false),
+  )
+
+  mesh = grown(text).mesh
+  top = vec3(0.0, 0.0, 1.0)
+  expect mesh.corners.all(corner => is_near(corner.length(), 1.0))
+  expect mesh.corners.any(corner => are_near(corner, top)) == has_corner_on_top
+  expect mesh.faces.any(face => are_near(middle(mesh, face).normalize_or_zero(), top))
+    != has_corner_on_top
+}
+
+test "a step that folds thin faces opens them out again" {
+  text = each("dtwO", "dttgA7", "twcY40")
+  expect_single_cover(grown(text).mesh)
 }

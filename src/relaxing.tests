@@ -20,11 +20,13 @@ test "relaxing to a sphere puts every corner on it, with no overlaps" {
   expect_single_cover(mesh)
 }
 
-test "domes have the chord factors of the published tables" {
+test "domes have their known chord factors" {
   (text, factors) = each(
     ("u2I", "0.54653 0.61803"),
     ("u3I", "0.34862 0.40355 0.41241"),
     ("u4I", "0.25318 0.29453 0.29524 0.29859 0.31287 0.32492"),
+    // This dome is rounded between its two subdivisions, so its struts aren't those of u4I.
+    ("u2u2I", "0.27590 0.28547 0.31287 0.32124 0.32492"),
   )
 
   lengths = edge_lengths(relax(rough(text), :sphere, 1e-9)).map(length => length.to_fixed(5))
