@@ -4,6 +4,7 @@ pub module
 
 import ./src/counting
 import ./src/draft
+import ./src/goals
 import ./src/growing
 import ./src/lineage { Lineage }
 import ./src/mesh
@@ -25,7 +26,7 @@ pub type Frequency = subdivide.Frequency
 pub type Seed = recipes.Seed
 pub type Step = recipes.Step
 pub type Recipe = recipes.Recipe
-pub type Goal = relaxing.Goal
+pub type Goal = goals.Goal
 pub type Tolerance = relaxing.Tolerance
 pub type Length = parts.Length
 pub type Part = parts.Part
@@ -69,7 +70,7 @@ pub fn Solid.ancestry(self, face: Size) -> List<Element> {
 // it than the tolerance, which is a fraction of the radius. Its connections and ancestry don't
 // change.
 pub fn Solid.relax(take self, goal: Goal, tolerance: Tolerance = 1e-9) -> Solid fails NotRelaxed {
-  claim if succeeds { relaxing.meets(result.mesh, goal, tolerance) }
+  claim if succeeds { goals.meets(result.mesh, goal, tolerance) }
   claim if succeeds {
     result.mesh.edges == old @mesh.edges
       and result.mesh.faces == old @mesh.faces
@@ -81,8 +82,19 @@ pub fn Solid.relax(take self, goal: Goal, tolerance: Tolerance = 1e-9) -> Solid 
   Solid { mesh: relaxing.relax(mesh, goal, tolerance), lineage }
 }
 
+// A caller who names no tolerance gets the one that README.md gives.
+pub proof fn relaxes_to_a_billionth_by_default(solid: Solid, goal: Goal) {
+  claim if solid.relax(goal) returns relaxed { goals.meets(relaxed.mesh, goal, 1e-9) }
+}
+
 // Returns how far the solid is from a goal, as `relax` measures it.
-pub fn Solid.deviation(self, goal: Goal) -> F64 { relaxing.deviation(@mesh, goal) }
+pub fn Solid.deviation(self, goal: Goal) -> F64 {
+  claim every tolerance: Tolerance {
+    if result <= tolerance { goals.meets(@mesh, goal, tolerance) }
+  }
+
+  relaxing.deviation(@mesh, goal)
+}
 
 // The upper limit only keeps lengths from overflowing.
 pub type Radius = F64 where 0.0 < it <= 1e100

@@ -2,6 +2,7 @@
 // of every mesh that a caller sees.
 
 import vectors { Vec3 }
+import ./goals
 
 pub type Point = Vec3<F64>
 
@@ -150,8 +151,15 @@ pub fn Mesh.length(self, edge: Edge) -> F64 { (@corners[edge.to] - @corners[edge
 
 // The mean of a face's corners.
 pub fn Mesh.middle(self, face: Face) -> Point {
+  claim identical(result, goals.total(self, face.corners) / F64(face.corners.size))
+
   var sum = Point.zero()
-  for corner in face.corners { sum += @corners[corner] }
+  for at, corner in face.corners {
+    invariant identical(sum, goals.total(self, face.corners[..at]))
+
+    sum += @corners[corner]
+  }
+
   sum / F64(face.corners.size)
 }
 

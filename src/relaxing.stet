@@ -2,12 +2,9 @@
 // takes nothing on trust from the moving.
 
 import ./canonical { canonical_corners }
+import ./goals { Goal, Plane, is_flat, is_on_sphere, lies_in, meets, touches_sphere }
 import ./mesh { Edge, Face, Mesh, Point }
 import ./rounding { is_folded, open_folds, round_off }
-
-// With `flat_faces`, every face is flat and every edge touches the unit sphere. With `sphere`,
-// every corner is on it.
-pub type Goal = flat_faces | sphere
 
 // A distance, in the same units as the lengths that it applies to.
 pub type Tolerance = F64 where it >= 0.0 and it.is_finite()
@@ -22,14 +19,6 @@ NotRelaxed is Shown {
     }
 
     "the shape is {@deviation} from its goal, and the tolerance is {@tolerance}"
-  }
-}
-
-pub spec fn meets(mesh: Mesh, goal: Goal, tolerance: F64) -> Bool {
-  (every face in mesh.faces { not is_folded(mesh, face) }) and match goal {
-    :flat_faces => mesh.faces.all(face => warp(mesh, face) <= tolerance)
-      and mesh.edges.all(edge => gap(mesh, edge) <= tolerance)
-    :sphere => every corner in mesh.corners { (corner.length() - 1.0).abs() <= tolerance }
   }
 }
 
@@ -56,7 +45,10 @@ pub fn relax(take mesh: Mesh, goal: Goal, tolerance: Tolerance) -> Mesh {
 
 // Returns the smallest tolerance that the mesh meets, or infinity if there's none.
 pub fn deviation(mesh: Mesh, goal: Goal) -> F64 {
-  claim result >= 0.0 and (not result.is_finite() or meets(mesh, goal, result))
+  claim result >= 0.0
+  claim every tolerance: Tolerance {
+    if result <= tolerance { meets(mesh, goal, tolerance) }
+  }
 
   if mesh.faces.any(face => is_folded(mesh, face)) { return F64.infinity() }
   match goal {
@@ -70,23 +62,42 @@ pub fn deviation(mesh: Mesh, goal: Goal) -> F64 {
 
 // How far a face's furthest corner is from the plane through its middle.
 fn warp(mesh: Mesh, face: Face) -> F64 {
+  claim every tolerance: Tolerance {
+    if result <= tolerance { is_flat(mesh, face, tolerance) }
+  }
+
   middle = mesh.middle(face)
   offsets = face.corners.map(corner => mesh.corners[corner] - middle)
   var area = Point.zero()
   for at, offset in offsets { area += offset.cross(offsets[(at + 1) % offsets.size]) }
   normal = area.normalize() else return F64.infinity()
-  largest(offsets.map(offset => offset.dot(normal).abs()))
+  furthest = largest(offsets.map(offset => offset.dot(normal).abs()))
+  prove every tolerance: Tolerance {
+    if furthest <= tolerance {
+      lies_in(mesh, face, Plane { through: middle, facing: area }, tolerance)
+    }
+  }
+
+  furthest
 }
 
 // How far an edge is from just touching the sphere.
 fn gap(mesh: Mesh, edge: Edge) -> F64 {
+  claim every tolerance: Tolerance {
+    (result <= tolerance) == touches_sphere(mesh, edge, tolerance)
+  }
+
   from = mesh.corners[edge.from]
   along = mesh.corners[edge.to] - from
   nearest = from + along * (-from.dot(along) / along.length_squared()).clamp(0.0, 1.0)
   distance_from_sphere(nearest)
 }
 
-fn distance_from_sphere(point: Point) -> F64 { (point.length() - 1.0).abs() }
+fn distance_from_sphere(point: Point) -> F64 {
+  claim every tolerance: Tolerance { (result <= tolerance) == is_on_sphere(point, tolerance) }
+
+  (point.length() - 1.0).abs()
+}
 
 // A NaN counts as infinite, since skipping it would let a broken shape pass.
 fn largest(distances: [F64]) -> F64 {

@@ -1,5 +1,6 @@
 // Keeps a solid's faces spread over the sphere, with none of them folded over its neighbors.
 
+import ./goals { faces_outward, goes_around }
 import ./mesh { Face, Mesh, Point, onto_sphere }
 
 // Of thousands of lopsided recipes that were tried, none needed half as many.
@@ -10,10 +11,21 @@ internal fn round_off(edit mesh: Mesh) { mesh.move_corners(mesh.corners.map(onto
 
 // Whether, seen from the origin, any side fails to go counterclockwise around the face's middle.
 internal fn is_folded(mesh: Mesh, face: Face) -> Bool {
+  claim result != faces_outward(mesh, face)
+
   middle = mesh.middle(face)
   var from = mesh.corners[face.corners[face.corners.size - 1]] - middle
-  for corner in face.corners {
+  for at, corner in face.corners {
+    invariant identical(
+      from,
+      mesh.corners[face.corners[if at == 0 { face.corners.size - 1 } else { at - 1 }]] - middle,
+    )
+    invariant every earlier in 0..at { goes_around(mesh, face, earlier) }
+
     to = mesh.corners[corner] - middle
+
+    // Taking one side at a time keeps the search short.
+    prove goes_around(mesh, face, at) == (from.cross(to).dot(middle) > 0.0)
     if not (from.cross(to).dot(middle) > 0.0) { return true }
     from = to
   }
