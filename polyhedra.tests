@@ -1,4 +1,6 @@
-import ./src/checks { expect_closed, expect_outward, face_kinds, middle }
+import ./src/checks {
+  expect_closed, expect_outward, face_kinds, is_near, middle, turned_inside_out,
+}
 
 const small_seeds: List<Seed> = [
   :tetrahedron,
@@ -208,6 +210,37 @@ expect families("pC") == ["4 face-face x30"]
 expect families("dcC") == ["3 corner-corner-face x8", "3 face-corner-face x24"]
 expect families("dagC") == ["4 edge-edge-corner-face x36", "4 face-edge-corner-face x24"]
 expect families("dakC") == ["4 edge-edge-corner-face x12", "4 face-edge-corner-face x24"]
+
+test "a solid's deviation is from the goal that's asked about" {
+  // A cube's edges are the root of 2/3 as far out as its corners.
+  ratio = F64(2.0 / 3.0).sqrt()
+  round = build(parse("C")).relax(:sphere)
+  expect is_near(round.deviation(:sphere), 0.0)
+  expect is_near(round.deviation(:flat_faces), 1.0 - ratio)
+
+  flat = round.relax(:flat_faces)
+  expect is_near(flat.deviation(:flat_faces), 0.0)
+  expect is_near(flat.deviation(:sphere), 1.0 / ratio - 1.0)
+}
+
+test "a solid that can't be relaxed is refused, and the tolerance is a billionth by default" {
+  cube = build(parse("C"))
+  _ = Solid { ..cube, mesh: turned_inside_out(cube.mesh) }.relax(:sphere) catch e {
+    expect e == NotRelaxed { deviation: F64.infinity(), tolerance: 1e-9 }
+    return
+  }
+
+  panic("it should have failed")
+}
+
+test "the tolerance only decides whether relaxing succeeds" {
+  solid = build(parse("gY5"))
+  goal = each(Goal.all)
+  relaxed = solid.relax(goal)
+  reached = relaxed.deviation(goal)
+  expect solid.relax(goal, tolerance: each(reached, 0.5)).mesh == relaxed.mesh
+  expect solid.relax(goal, tolerance: reached * 0.99) fails NotRelaxed { .. }
+}
 
 fn cut_list(parts: [Part]) -> List<Text> {
   parts.map(part => "{part.edges.size} x {part.length().to_fixed(1)}")

@@ -1,5 +1,5 @@
 import vectors { vec3 }
-import ./checks { area, edge_lengths, expect_single_cover, has_equal_edges, is_near }
+import ./checks { area, edge_lengths, expect_single_cover, has_equal_edges, is_near, middle }
 import ./growing { grow }
 import ./notation { parse }
 import ./recipes { Recipe, Seed, Step }
@@ -59,7 +59,7 @@ test "a folded or broken shape meets no tolerance" {
 fn flat(text: Str) -> Mesh { relax(rough(text), :flat_faces, 1e-12) }
 
 // Each face's corners are in its plane, every other corner is below it, and the nearest point of
-// each edge's line is on the sphere.
+// each edge's line is on the sphere. Those points balance at the origin.
 fn expect_canonical(mesh: Mesh) {
   for face in mesh.faces {
     normal = area(mesh, face).normalize_or_zero()
@@ -69,10 +69,14 @@ fn expect_canonical(mesh: Mesh) {
     }
   }
 
+  var total = Point.zero()
   for edge in mesh.edges {
     (from, to) = (mesh.corners[edge.from], mesh.corners[edge.to])
     expect is_near(from.cross(to).length() / (to - from).length(), 1.0)
+    total += (to - from).cross(from.cross(to)).normalize_or_zero()
   }
+
+  expect is_near(total.length() / F64(mesh.edges.size), 0.0)
 }
 
 test "relaxing to flat faces gives a convex solid whose edges touch the sphere" {
@@ -130,4 +134,69 @@ test "the deviation from flat faces counts warped faces, and edges that miss the
   expect is_near(warp(lifted, lifted.faces[4]), 0.25e-4)
   expect deviation(lifted, :flat_faces) >= 0.25e-4
   expect relax(rough("gD"), :flat_faces, 0.0) fails NotRelaxed { .. }
+}
+
+test "a corner counts as much below its face's plane as above it" {
+  // A many-sided face hardly follows one corner, which is left (n - 3) / n as far from it.
+  drum = flat("P12")
+  height = each(1e-6, -1e-6)
+  dented = with_corner(drum, 0, drum.corners[0] + vec3(0.0, 0.0, height))
+  expect is_near(warp(dented, dented.faces[12]), 0.75e-6, 1e-12)
+  expect deviation(dented, :flat_faces) > 0.74e-6
+}
+
+test "an edge whose line touches the sphere beyond its end doesn't touch it" {
+  cube = flat("C")
+  edge = cube.edges[0]
+  (from, to) = (cube.corners[edge.from], cube.corners[edge.to])
+  (end, fraction) = each((edge.from, 0.75), (edge.to, 0.25))
+  shortened = with_corner(cube, end, from.mix(to, fraction))
+
+  // The nearest point is now that end, which is a quarter of the root of 2 from where it touched.
+  expect is_near(gap(shortened, edge), F64(1.125).sqrt() - 1.0)
+}
+
+// The deviation by other formulas, for a mesh that's near its goal.
+fn plain_deviation(mesh: Mesh, goal: Goal) -> F64 {
+  var distances = List<F64>()
+  match goal {
+    :sphere => for corner in mesh.corners { distances.push(corner.dot(corner).sqrt() - 1.0) }
+    :flat_faces => {
+      for face in mesh.faces {
+        normal = area(mesh, face).normalize_or_zero()
+        heights = face.corners.map(corner => mesh.corners[corner].dot(normal))
+        for height in heights { distances.push(height - middle(mesh, face).dot(normal)) }
+      }
+
+      for edge in mesh.edges {
+        (from, to) = (mesh.corners[edge.from], mesh.corners[edge.to])
+        distances.push(from.cross(to).length() / (to - from).length() - 1.0)
+      }
+    }
+  }
+
+  distances.map(distance => distance.abs()).max() else panic("a solid has corners")
+}
+
+type Sample = Int where 0 <= it < 4
+
+test "the deviation of a solid with any corners nudged is what a plain measure gives" (
+  sample: Sample,
+  goal: Goal,
+  nudges: [(u8, i8, i8, i8)],
+) {
+  var mesh = relax(rough(["P8", "Y6", "tT", "gT"][sample]), goal, 1e-9)
+  for (corner, x, y, z) in nudges.first_items(20) {
+    index = Int(corner) % mesh.corners.size
+    mesh = with_corner(mesh, index, mesh.corners[index] + vec3(F64(x), F64(y), F64(z)) * 1e-5)
+  }
+
+  expect is_near(deviation(mesh, goal), plain_deviation(mesh, goal), 1e-13)
+}
+
+test "relaxing to a sphere moves each corner straight out" {
+  before = rough(each("u3I", "tY4", "dgP5"))
+  for index, corner in relax(before, :sphere, 1e-9).corners {
+    expect is_near((corner - before.corners[index].normalize_or_zero()).length(), 0.0)
+  }
 }
