@@ -9,6 +9,7 @@ internal fn kis(parent: Mesh) -> Child {
   claim result.mesh.corners.size == parent.corners.size + parent.faces.size
   claim result.mesh.edges.size == 3 * parent.edges.size
   claim result.mesh.faces.size == 2 * parent.edges.size
+  claim result.descends_from(parent)
 
   sides = all_sides(parent)
   var draft = Draft.keeping_corners(parent)
@@ -34,9 +35,10 @@ internal fn truncate(parent: Mesh) -> Child {
   claim result.mesh.corners.size == 2 * parent.edges.size
   claim result.mesh.edges.size == 3 * parent.edges.size
   claim result.mesh.faces.size == parent.faces.size + parent.corners.size
+  claim result.descends_from(parent)
 
   sides = all_sides(parent)
-  var draft = Draft {}
+  var draft = Draft(parent)
   third = draft.add_corners(sides.size, at => {
     side = sides[at]
     (:edge(side.edge), parent.corners[side.from].mix(parent.corners[side.to], 1.0 / 3.0))
@@ -68,9 +70,10 @@ internal fn ambo(parent: Mesh) -> Child {
   claim result.mesh.corners.size == parent.edges.size
   claim result.mesh.edges.size == 2 * parent.edges.size
   claim result.mesh.faces.size == parent.faces.size + parent.corners.size
+  claim result.descends_from(parent)
 
   sides = all_sides(parent)
-  var draft = Draft {}
+  var draft = Draft(parent)
   middle = draft.add_corners(parent.edges.size, index => {
     edge = parent.edges[index]
     (:edge(index), parent.corners[edge.from].mix(parent.corners[edge.to], 0.5))
@@ -101,6 +104,7 @@ internal fn chamfer(parent: Mesh) -> Child {
   claim result.mesh.corners.size == parent.corners.size + 2 * parent.edges.size
   claim result.mesh.edges.size == 4 * parent.edges.size
   claim result.mesh.faces.size == parent.faces.size + parent.edges.size
+  claim result.descends_from(parent)
 
   sides = all_sides(parent)
   middles = parent.faces.map(face => parent.middle(face))

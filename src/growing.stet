@@ -175,6 +175,7 @@ fn Sprout.refine(edit self, step: Step) {
 fn draw(step: Step, parent: Mesh) -> Child {
   proved require can_apply(step, parent.counts())
   claim result.mesh.counts() == counts_after(step, parent.counts())
+  claim result.descends_from(parent)
 
   match step {
     :kis => cuts.kis(parent)

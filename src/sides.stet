@@ -22,6 +22,7 @@ internal fn Side.is_forward(self) -> Bool { @index < @twin }
 // Lists every side. Those of edge e are at 2e and 2e + 1.
 internal fn all_sides(mesh: Mesh) -> List<Side> {
   claim result.size == 2 * mesh.edges.size
+  claim every side in result { side.edge < mesh.edges.size and side.face < mesh.faces.size }
 
   // Each side is filled in when its face is reached.
   blank = Side { index: 0, from: 0, to: 0, edge: 0, face: 0, twin: 0, next: 0, previous: 0 }
@@ -35,6 +36,8 @@ internal fn all_sides(mesh: Mesh) -> List<Side> {
 
 // Returns a face's sides, in the order of its corners.
 internal fn sides_of_face(mesh: Mesh, face: Size) -> List<Side> {
+  claim every side in result { side.edge < mesh.edges.size and side.face == face }
+
   corners = mesh.faces[face].corners
   edges = mesh.faces[face].edges
   List.filled_by(edges.size, at => {

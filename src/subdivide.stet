@@ -27,6 +27,7 @@ internal fn subdivide(parent: Mesh, n: Frequency) -> Child {
   claim 2 * result.mesh.corners.size == 2 * parent.corners.size + (n * n - 1) * parent.faces.size
   claim result.mesh.edges.size == n * n * parent.edges.size
   claim result.mesh.faces.size == n * n * parent.faces.size
+  claim result.descends_from(parent)
 
   upright = cells(n)
   inverted = cells(n - 1)

@@ -10,6 +10,9 @@ import ./sides { Side, all_sides }
 data Zigzags { bend: Size, stub: Size, bridge: Size }
 
 fn add_zigzags(edit draft: Draft, parent: Mesh, sides: [Side]) -> Zigzags {
+  proved require draft.parent == parent.counts()
+  proved require every side in sides { side.edge < parent.edges.size }
+
   middles = parent.faces.map(face => parent.middle(face))
   bend = draft.add_corners(sides.size, at => {
     side = sides[at]
@@ -36,6 +39,7 @@ internal fn gyro(parent: Mesh) -> Child {
   claim result.mesh.corners.size == parent.corners.size + 2 * parent.edges.size + parent.faces.size
   claim result.mesh.edges.size == 5 * parent.edges.size
   claim result.mesh.faces.size == 2 * parent.edges.size
+  claim result.descends_from(parent)
 
   sides = all_sides(parent)
   var draft = Draft.keeping_corners(parent)
@@ -61,6 +65,7 @@ internal fn propeller(parent: Mesh) -> Child {
   claim result.mesh.corners.size == parent.corners.size + 2 * parent.edges.size
   claim result.mesh.edges.size == 5 * parent.edges.size
   claim result.mesh.faces.size == parent.faces.size + 2 * parent.edges.size
+  claim result.descends_from(parent)
 
   sides = all_sides(parent)
   var draft = Draft.keeping_corners(parent)
@@ -83,6 +88,7 @@ internal fn whirl(parent: Mesh) -> Child {
   claim result.mesh.corners.size == parent.corners.size + 4 * parent.edges.size
   claim result.mesh.edges.size == 7 * parent.edges.size
   claim result.mesh.faces.size == parent.faces.size + 2 * parent.edges.size
+  claim result.descends_from(parent)
 
   sides = all_sides(parent)
   middles = parent.faces.map(face => parent.middle(face))
