@@ -45,6 +45,7 @@ pub fn predict(recipe: Recipe) -> Counts fails TooLarge | NotTriangles { countin
 pub const default_max_edges = 1_000_000
 
 pub type Solid { pub readonly mesh: Mesh, lineage: Lineage }
+  claim @lineage.latest() == @mesh.counts()
 
 // Builds the connections, and a rough shape. A recipe with more than `max_edges` edges is refused
 // before any of it is built.
@@ -52,6 +53,9 @@ pub fn build(recipe: Recipe, max_edges: Size = default_max_edges) -> Solid
     fails TooLarge | NotTriangles {
   claim if succeeds { result.mesh.counts() == predict(recipe) }
   claim succeeds == (predict(recipe) succeeds and predict(recipe).edges <= max_edges)
+  claim if succeeds {
+    counting.are_stages(result.lineage.stages, recipe.seed, recipe.steps)
+  }
 
   grown = growing.grow(recipe, max_edges)
   Solid { mesh: grown.mesh, lineage: grown.lineage }
@@ -62,8 +66,35 @@ pub fn build(recipe: Recipe, max_edges: Size = default_max_edges) -> Solid
 // face.
 pub fn Solid.ancestry(self, face: Size) -> List<Element> {
   require face < @mesh.faces.size
+  claim never panics
+  claim result.size == @lineage.stages.size and result.last() == :face(face)
+  claim every stage, ancestor in result { draft.is_part_of(ancestor, @lineage.stages[stage]) }
 
   @lineage.trace(:face(face))
+}
+
+// Each ancestor is a part that the solid at that stage really has, if you build that too.
+pub proof fn ancestors_exist(
+  recipe: Recipe,
+  start: Recipe,
+  limit: Size,
+  solid: Solid,
+  earlier: Solid,
+  face: Size,
+) {
+  require start.seed == recipe.seed, start.steps.is_prefix_of(recipe.steps)
+  require build(recipe, limit) returns built and identical(built, solid)
+  require build(start, limit) returns built and identical(built, earlier)
+  require face < solid.mesh.faces.size
+  claim solid.ancestry(face).size == recipe.steps.size + 1
+  claim draft.is_part_of(solid.ancestry(face)[start.steps.size], earlier.mesh.counts())
+
+  prove counting.are_stages(solid.lineage.stages, recipe.seed, recipe.steps)
+  prove counting.are_stages(earlier.lineage.stages, start.seed, start.steps)
+
+  counting.stages_agree(
+    solid.lineage.stages, earlier.lineage.stages, recipe, start, start.steps.size,
+  )
 }
 
 // Returns the solid with its corners moved to meet the goal, or fails if they're still further from

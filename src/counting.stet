@@ -56,10 +56,27 @@ internal fn stages(recipe: Recipe) -> List<Counts> {
   list
 }
 
-internal spec fn are_stages(list: [Counts], seed: Seed, steps: [Step]) -> Bool {
+pub spec fn are_stages(list: [Counts], seed: Seed, steps: [Step]) -> Bool {
   list.size == steps.size + 1 and seed_counts(seed) == list[0] and every index, step in steps {
     can_apply(step, list[index]) and counts_after(step, list[index]) == list[index + 1]
   }
+}
+
+// Two recipes have the same counts for as long as they have the same steps.
+pub proof fn stages_agree(
+  all: [Counts],
+  first: [Counts],
+  recipe: Recipe,
+  start: Recipe,
+  stage: Size,
+) {
+  require start.seed == recipe.seed,
+    start.steps.is_prefix_of(recipe.steps),
+    stage <= start.steps.size
+  require are_stages(all, recipe.seed, recipe.steps), are_stages(first, start.seed, start.steps)
+  claim all[stage] == first[stage]
+
+  if stage > 0 { stages_agree(all, first, recipe, start, stage - 1) }
 }
 
 internal spec fn is_ball(counts: Counts) -> Bool {

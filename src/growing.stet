@@ -19,15 +19,17 @@ pub fn grow(recipe: Recipe, max_edges: Size) -> Grown {
     result.mesh.counts() == predict(recipe) and result.mesh.edges.size <= max_edges
   }
 
+  claim if succeeds { result.lineage.stages == stages(recipe) }
   claim if fails { plant never called and Sprout.apply never called }
 
   expected = stages(recipe) catch TooLarge(_) { fail TooLarge { edges: none, max_edges } }
   edges = expected[recipe.steps.size].edges
   if edges > max_edges { fail TooLarge { edges, max_edges } }
 
-  var sprout = Sprout { mesh: plant(recipe.seed) }
+  seed = plant(recipe.seed)
+  var sprout = Sprout { lineage: Lineage(proof_only(seed.counts())), mesh: seed }
   for index, step in recipe.steps {
-    invariant sprout.counts() == expected[index]
+    invariant sprout.counts() == expected[index] and sprout.lineage.stages == expected[..=index]
 
     sprout.lineage.start_step()
     sprout.apply(step)
@@ -57,12 +59,7 @@ fn plant(seed: Seed) -> Mesh {
 
 // A solid that's partway through its recipe. Duals and reflections wait until the mesh is needed,
 // so that pairs of them cancel. Each dual blurs the shape, and a long run of them would cave it in.
-type Sprout {
-  mesh: Mesh,
-  lineage: Lineage = Lineage.new(),
-  owes_dual: Bool = false,
-  owes_reflection: Bool = false,
-}
+type Sprout { mesh: Mesh, lineage: Lineage, owes_dual: Bool = false, owes_reflection: Bool = false }
 
 spec fn Sprout.counts(self) -> Counts {
   counts = @mesh.counts()
@@ -73,9 +70,18 @@ spec fn Sprout.counts(self) -> Counts {
   }
 }
 
+// Whether the lineage ends at this solid.
+spec fn Sprout.is_recorded(self) -> Bool { @lineage.latest() == @counts() }
+
+// Whether the lineage has kept up with the solid, and still has the stages before this step.
+spec fn Sprout.continues(self, before: Sprout) -> Bool {
+  earlier = before.lineage.stages
+  @lineage.stages == earlier.with_item_at(earlier.size - 1, @counts())
+}
+
 fn Sprout.apply(edit self, step: Step) {
-  proved require can_apply(step, @counts())
-  claim @counts() == counts_after(step, (old self).counts())
+  proved require can_apply(step, @counts()) and @is_recorded()
+  claim @counts() == counts_after(step, (old self).counts()) and @continues(old self)
 
   match step {
     :dual => @dual()
@@ -137,7 +143,7 @@ spec fn spelling(step: Step) -> (Step, Step)? {
 
 // A combined step does exactly what its two steps do, both to the shape and to its ancestry.
 pub proof fn combined_steps_are_as_spelled(sprout: Sprout, step: Step, first: Step, second: Step) {
-  require spelling(step) == (first, second)
+  require spelling(step) == (first, second), sprout.is_recorded()
   claim if sprout.after(step) returns at_once
       and sprout.after(first) returns halfway
       and halfway.after(second) returns in_turn {
@@ -147,7 +153,7 @@ pub proof fn combined_steps_are_as_spelled(sprout: Sprout, step: Step, first: St
 
 // This is `apply` in a form that a claim can call.
 fn Sprout.after(self, step: Step) -> Sprout {
-  proved require can_apply(step, @counts())
+  proved require can_apply(step, @counts()) and @is_recorded()
 
   var next = copy self
   next.apply(step)
@@ -155,19 +161,21 @@ fn Sprout.after(self, step: Step) -> Sprout {
 }
 
 fn Sprout.dual(edit self) {
+  proved require @is_recorded()
+
   @owes_dual = not @owes_dual
-  @lineage.record(:swapped)
+  @lineage.record(:swapped, proof_only(@counts()))
 }
 
 // Starting each step from a round solid keeps a long recipe from shrinking.
 fn Sprout.refine(edit self, step: Step) {
-  proved require can_apply(step, @counts())
-  claim @counts() == counts_after(step, (old self).counts())
+  proved require can_apply(step, @counts()) and @is_recorded()
+  claim @counts() == counts_after(step, (old self).counts()) and @continues(old self)
 
   @flip()
   round_off(edit @mesh)
   Child { mesh, origins } = take draw(step, @mesh)
-  @lineage.record(:drawn(origins))
+  @lineage.record(:drawn(origins), proof_only(mesh.counts()))
   @mesh = mesh
   open_folds(edit @mesh)
 }
