@@ -40,7 +40,13 @@ pub type NotRelaxed = relaxing.NotRelaxed
 pub fn parse(text: Str) -> Recipe fails BadNotation { notation.parse(text) }
 
 // Returns the counts that `build` would give, without building anything.
-pub fn predict(recipe: Recipe) -> Counts fails TooLarge | NotTriangles { counting.predict(recipe) }
+pub fn predict(recipe: Recipe) -> Counts fails TooLarge | NotTriangles {
+  claim if succeeds { result.edges == counting.edges_of(recipe.seed, recipe.steps) }
+  claim if fails TooLarge(_) { counting.edges_of(recipe.seed, recipe.steps) > 1 << 56 }
+  claim if fails NotTriangles(refusal) { recipe.steps.get(refusal.step) is some(:subdivide(_)) }
+
+  counting.predict(recipe)
+}
 
 pub const default_max_edges = 1_000_000
 
@@ -53,6 +59,8 @@ pub fn build(recipe: Recipe, max_edges: Size = default_max_edges) -> Solid
     fails TooLarge | NotTriangles {
   claim if succeeds { result.mesh.counts() == predict(recipe) }
   claim succeeds == (predict(recipe) succeeds and predict(recipe).edges <= max_edges)
+  claim if fails TooLarge(_) { counting.edges_of(recipe.seed, recipe.steps) > max_edges }
+  claim if fails NotTriangles(_) { predict(recipe) fails NotTriangles(_) }
   claim if succeeds {
     counting.are_stages(result.lineage.stages, recipe.seed, recipe.steps)
   }

@@ -93,6 +93,15 @@ test "a recipe that would fill the memory is refused at once" {
   }
 }
 
+test "the default limit is a million edges" {
+  expect build(parse("Y500001")) fails TooLarge { edges: 1_000_002, max_edges: 1_000_000 }
+}
+
+test "subdividing other faces is the refusal that's given, unless the counts give out first" {
+  expect build(parse("uP1000000")) fails NotTriangles { step: 0 }
+  expect build(parse("u{"g".repeat(99)}C")) fails TooLarge { edges: none, .. }
+}
+
 test "a long run of steps that add nothing leaves the shape as it was" {
   seed = Seed.tetrahedron
   runs: List<List<Step>> = [[:dual], [:reflect], [:dual, :reflect, :subdivide(1)]]

@@ -27,7 +27,12 @@ NotTriangles is Shown {
 
 // Returns the counts that the built solid will have.
 pub fn predict(recipe: Recipe) -> Counts {
-  claim if succeeds { is_ball(result) }
+  claim if succeeds {
+    is_ball(result) and result.edges == edges_of(recipe.seed, recipe.steps)
+  }
+
+  claim if fails TooLarge(_) { edges_of(recipe.seed, recipe.steps) > 1 << 56 }
+  claim if fails NotTriangles(refusal) { recipe.steps.get(refusal.step) is some(:subdivide(_)) }
 
   stages(recipe)[recipe.steps.size]
 }
@@ -41,19 +46,70 @@ internal fn stages(recipe: Recipe) -> List<Counts> {
     }
   }
 
+  claim if succeeds {
+    result[recipe.steps.size].edges == edges_of(recipe.seed, recipe.steps)
+  }
+
+  claim if fails TooLarge(_) { edges_of(recipe.seed, recipe.steps) > 1 << 56 }
+  claim if fails NotTriangles(refusal) { recipe.steps.get(refusal.step) is some(:subdivide(_)) }
+
+  proof edges_only_grow(recipe.seed, recipe.steps, 0)
   uncountable = TooLarge { edges: none, max_edges: max_count }
   var counts = seed_counts(recipe.seed) else fail uncountable
   var list: List<Counts> = [counts]
   for index, step in recipe.steps {
     invariant are_stages(list, recipe.seed, recipe.steps[..index]) and counts == list[index]
     invariant every stage in list { is_ball(stage) and stage.edges <= counts.edges }
+    invariant counts.edges == edges_of(recipe.seed, recipe.steps[..index])
+    invariant counts.corners >= 2 and counts.faces >= 2
 
+    proof edges_only_grow(recipe.seed, recipe.steps, index + 1)
     if not can_apply(step, counts) { fail NotTriangles { step: index } }
     counts = counts_after(step, counts) else fail uncountable
     list.push(counts)
   }
 
   list
+}
+
+// A recipe's edges by the table in README.md, in arithmetic that can't overflow.
+pub spec fn edges_of(seed: Seed, steps: [Step]) -> Int {
+  claim result >= 6
+
+  if steps.last() is some(last) {
+    return edges_of(seed, steps[..steps.size - 1]) * growth(last)
+  }
+
+  match seed {
+    :tetrahedron => 6
+    :cube | :octahedron => 12
+    :dodecahedron | :icosahedron => 30
+    :pyramid(n) => 2 * n
+    :prism(n) => 3 * n
+    :antiprism(n) => 4 * n
+  }
+}
+
+spec fn growth(step: Step) -> Int {
+  claim result >= 1
+
+  match step {
+    :dual | :reflect => 1
+    :ambo | :join => 2
+    :truncate | :kis | :needle | :zip => 3
+    :chamfer | :expand | :ortho => 4
+    :gyro | :propeller | :snub => 5
+    :bevel | :meta => 6
+    :whirl => 7
+    :subdivide(n) => n * n
+  }
+}
+
+proof fn edges_only_grow(seed: Seed, steps: [Step], count: Int) {
+  require 0 <= count <= steps.size
+  claim edges_of(seed, steps[..count]) <= edges_of(seed, steps)
+
+  if count < steps.size { edges_only_grow(seed, steps[..steps.size - 1], count) }
 }
 
 pub spec fn are_stages(list: [Counts], seed: Seed, steps: [Step]) -> Bool {
@@ -106,6 +162,16 @@ internal fn seed_counts(seed: Seed) -> Counts? {
 // Returns none if there are too many to count.
 internal fn counts_after(step: Step, before: Counts) -> Counts? {
   claim never panics
+  claim if result is some(after) { after.edges == before.edges * growth(step) }
+  claim if is_ball(before)
+      and before.corners >= 2
+      and before.faces >= 2
+      and can_apply(step, before) {
+    match result {
+      some(after) => after.corners >= 2 and after.faces >= 2
+      none => before.edges * growth(step) > 1 << 56
+    }
+  }
 
   Counts { corners, edges, faces } = before
   match step {

@@ -22,6 +22,14 @@ test "counts never wrap around" {
   expect counts_of(:cube, List.filled(100, :whirl)) fails TooLarge { edges: none, .. }
 }
 
+test "the most edges that can be counted are 2^56" {
+  expect counts_of(:pyramid(1 << 55), []) == ((1 << 55) + 1, 1 << 56, (1 << 55) + 1)
+  expect counts_of(:pyramid((1 << 55) + 1), []) fails TooLarge {
+    edges: none,
+    max_edges: 72_057_594_037_927_936,
+  }
+}
+
 test "only triangles can be subdivided" {
   expect counts_of(:cube, [:subdivide(2)]) fails NotTriangles { step: 0 }
   expect counts_of(:icosahedron, [:reflect, :dual, :subdivide(2)]) fails NotTriangles { step: 2 }

@@ -1,6 +1,8 @@
 // Follows a recipe, from its seed to the finished mesh.
 
-import ./counting { TooLarge, can_apply, counts_after, predict, seed_counts, stages }
+import ./counting {
+  NotTriangles, TooLarge, can_apply, counts_after, edges_of, predict, seed_counts, stages,
+}
 import ./cuts
 import ./draft { Child }
 import ./flips
@@ -20,6 +22,8 @@ pub fn grow(recipe: Recipe, max_edges: Size) -> Grown {
   }
 
   claim if succeeds { result.lineage.stages == stages(recipe) }
+  claim if fails TooLarge(_) { edges_of(recipe.seed, recipe.steps) > max_edges }
+  claim if fails NotTriangles(_) { predict(recipe) fails NotTriangles(_) }
   claim if fails { plant never called and Sprout.apply never called }
 
   expected = stages(recipe) catch TooLarge(_) { fail TooLarge { edges: none, max_edges } }
