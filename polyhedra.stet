@@ -140,6 +140,11 @@ pub type Radius = F64 where 0.0 < it <= 1e100
 
 // Returns the length of each edge, if the unit sphere is scaled to this radius.
 pub fn Solid.edge_lengths(self, radius: Radius = 1.0) -> List<Length> {
+  claim result.size == @mesh.edges.size
+  claim every at, edge in @mesh.edges {
+    result[at] == (@mesh.corners[edge.to] - @mesh.corners[edge.from]).length() * radius
+  }
+
   @mesh.edges.map(edge => Length(@mesh.length(edge) * radius))
 }
 
@@ -148,6 +153,8 @@ pub fn Solid.edge_lengths(self, radius: Radius = 1.0) -> List<Length> {
 pub fn Solid.parts(self, radius: Radius = 1.0, tolerance: Tolerance = 1e-6) -> List<Part> {
   claim every edge in 0..@mesh.edges.size { parts.times_listed(result, edge) == 1 }
   claim every part in result { parts.is_sound(part, @edge_lengths(radius), tolerance) }
+  claim every part in result { parts.is_tight(part, @edge_lengths(radius)) }
+  claim parts.are_apart(result, tolerance)
 
   parts.group(@edge_lengths(radius), tolerance)
 }

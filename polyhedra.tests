@@ -1,5 +1,5 @@
 import ./src/checks {
-  expect_closed, expect_outward, face_kinds, is_near, middle, turned_inside_out,
+  edge_lengths, expect_closed, expect_outward, face_kinds, is_near, middle, turned_inside_out,
 }
 
 const small_seeds: List<Seed> = [
@@ -264,4 +264,17 @@ test "a dome's parts are scaled to its radius, and merge as the tolerance grows"
 test "rounding doesn't split struts that symmetry makes equal" {
   expect build(parse("sD")).relax(:flat_faces).parts().size == 1
   expect build(parse("wwD")).relax(each(Goal.all)).parts().all(part => part.edges.size % 30 == 0)
+}
+
+test "each edge's length is the distance between its corners, times the radius" {
+  solid = build(parse("gY5"))
+  expect solid.edge_lengths() == edge_lengths(solid.mesh).map(length => Length(length))
+  expect solid.edge_lengths(radius: 4.0) == solid.edge_lengths().map(length => Length(length * 4.0))
+}
+
+test "by default, struts are measured at radius 1, and a part spans a millionth" {
+  // This dome has so many lengths that a somewhat different tolerance would group them otherwise.
+  solid = build(parse("u40I")).relax(:sphere)
+  expect solid.parts() == solid.parts(radius: 1.0, tolerance: 1e-6)
+  expect solid.parts() != solid.parts(radius: 1.0, tolerance: each(0.5e-6, 2e-6))
 }

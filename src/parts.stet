@@ -16,6 +16,8 @@ pub fn Part.length(self) -> F64 { @shortest + (@longest - @shortest) / 2.0 }
 pub fn group(lengths: [Length], tolerance: Tolerance) -> List<Part> {
   claim every edge in 0..lengths.size { times_listed(result, edge) == 1 }
   claim every part in result { is_sound(part, lengths, tolerance) }
+  claim every part in result { is_tight(part, lengths) }
+  claim are_apart(result, tolerance)
 
   order = List.filled_by(lengths.size, edge => edge).sorted_by(edge => lengths[edge])
   var parts = List<Part>()
@@ -25,6 +27,8 @@ pub fn group(lengths: [Length], tolerance: Tolerance) -> List<Part> {
     }
 
     invariant every part in parts { is_sound(part, lengths, tolerance) }
+    invariant every part in parts { is_tight(part, lengths) }
+    invariant are_apart(parts, tolerance)
     invariant if parts.last() is some(latest) {
       at > 0 and latest.longest == lengths[order[at - 1]]
     }
@@ -51,5 +55,21 @@ pub spec fn times_listed(parts: [Part], edge: Int) -> Int {
 pub spec fn is_sound(part: Part, lengths: [Length], tolerance: F64) -> Bool {
   part.edges.size > 0 and part.longest - part.shortest <= tolerance and every edge in part.edges {
     edge < lengths.size and part.shortest <= lengths[edge] <= part.longest
+  }
+}
+
+// A part's limits are the lengths of its first and last struts.
+pub spec fn is_tight(part: Part, lengths: [Length]) -> Bool {
+  part.edges.first() is some(first)
+    and lengths.get(first) == part.shortest
+    and part.edges.last() is some(last)
+    and lengths.get(last) == part.longest
+}
+
+// The parts go from short to long, and each starts with a strut that's too long for the one before.
+pub spec fn are_apart(parts: [Part], tolerance: F64) -> Bool {
+  every at in 1..parts.size {
+    parts[at - 1].longest <= parts[at].shortest
+      and parts[at].shortest - parts[at - 1].shortest > tolerance
   }
 }
