@@ -30,7 +30,8 @@
   same counts but different struts. A reflection only changes the sign of y.
 - Two duals in a row cancel exactly, and so do two reflections. `u1` changes nothing.
 - Seen from outside, `g`, `p` and `w` twist each face counterclockwise, and `s` turns it clockwise.
-- If a step folds thin faces over, their corners are smoothed until they open out.
+- If a step or relaxing to a sphere folds thin faces over, their corners are smoothed until they
+  open out.
 - In an ancestry, a part comes from the one that it replaces, or else from the edge or the face that
   it was drawn on. A combined step, such as `e`, counts as one stage.
 - Seeds stand along the z axis, and the icosahedron, the octahedron and pyramids have a corner on top.

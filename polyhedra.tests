@@ -278,3 +278,19 @@ test "by default, struts are measured at radius 1, and a part spans a millionth"
   expect solid.parts() == solid.parts(radius: 1.0, tolerance: 1e-6)
   expect solid.parts() != solid.parts(radius: 1.0, tolerance: each(0.5e-6, 2e-6))
 }
+
+// A ball's struts depend on just where each step draws its corners. These lengths were worked out
+// apart from the package, on one face of a dodecahedron.
+test "each step gives a ball the struts that its proportions call for" {
+  (text, struts) = each(
+    ("kD", "60 x 6408.5, 30 x 7136.4"),
+    ("tD", "30 x 2526.0, 60 x 4087.2"),
+    ("aD", "60 x 6180.3"),
+    ("cD", "60 x 3298.3, 60 x 3709.3"),
+    ("gD", "60 x 2867.5, 30 x 3120.3, 60 x 4413.5"),
+    ("pD", "60 x 2867.5, 30 x 3120.3, 60 x 5060.5"),
+    ("wD", "60 x 2254.8, 60 x 2554.6, 60 x 2867.5, 30 x 3120.3"),
+  )
+
+  expect cut_list(build(parse(text)).relax(:sphere).parts(radius: 10_000.0)).join(", ") == struts
+}

@@ -125,3 +125,8 @@ test "a step that folds thin faces opens them out again" {
   text = each("dtwO", "dttgA7", "twcY40")
   expect_single_cover(grown(text).mesh)
 }
+
+test "the steps that build outward put their new corners on the sphere" {
+  mesh = grown("{each("k", "c", "g", "p", "w")}P5").mesh
+  expect mesh.corners.all(corner => is_near(corner.length(), 1.0))
+}

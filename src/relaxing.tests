@@ -200,3 +200,19 @@ test "relaxing to a sphere moves each corner straight out" {
     expect is_near((corner - before.corners[index].normalize_or_zero()).length(), 0.0)
   }
 }
+
+test "relaxing to a sphere opens a fold, and leaves the corners of the other faces where they are" {
+  dome = relax(rough("u4I"), :sphere, 1e-9)
+  edge = dome.edges[0]
+  overshoot = dome.corners[edge.from].mix(dome.corners[edge.to], 1.25)
+  folded = with_corner(dome, edge.from, overshoot)
+  expect deviation(folded, :sphere) == F64.infinity()
+
+  opened = relax(folded, :sphere, 1e-9)
+  expect_single_cover(opened)
+  for index, corner in dome.corners {
+    if (corner - overshoot).length() > 0.7 {
+      expect is_near((opened.corners[index] - corner).length(), 0.0)
+    }
+  }
+}
