@@ -294,3 +294,31 @@ test "each step gives a ball the struts that its proportions call for" {
 
   expect cut_list(build(parse(text)).relax(:sphere).parts(radius: 10_000.0)).join(", ") == struts
 }
+
+test "a radius is positive, and a tolerance is finite and not negative" {
+  expect Radius.of(each(0.0, -1.0, F64.infinity(), 0.0 / 0.0)) is none
+  expect Tolerance.of(each(-1e-9, F64.infinity(), 0.0 / 0.0)) is none
+}
+
+test "the smallest and largest radii still give every strut a length" {
+  radius = Radius(each(1e-100, 1e100))
+  expect build(parse("Y50")).relax(:flat_faces).edge_lengths(radius).all(length => length > 0.0)
+}
+
+fn refusal_of(text: Str) -> Text {
+  _ = build(parse(text)) catch e { return "{e}" }
+  panic("it should have been refused")
+}
+
+test refusal_of {
+  "tk5D"         => "at position 2 of the recipe: only u, P, A and Y take a number"
+  "u200I"        => "the solid would have 1,200,000 edges, and max_edges is 1,000,000"
+  "u9999999999I" => "the solid would have too many edges to count"
+  "udI"          => "step 2 subdivides triangles, but the solid has other faces, so put a kis before it"
+}
+
+expect "{NotRelaxed { deviation: 0.5, tolerance: 0.25 }}"
+  == "the shape is 0.5 from its goal, and the tolerance is 0.25"
+
+expect "{NotRelaxed { deviation: F64.infinity(), tolerance: 0.25 }}"
+  == "the shape couldn't be relaxed without folding a face"

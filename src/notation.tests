@@ -21,6 +21,8 @@ expect parse("3C") fails BadNotation { at: 0, problem: :unknown_letter }
 expect parse("tP") fails BadNotation { at: 1, problem: :too_few_sides }
 expect parse("Y2") fails BadNotation { at: 0, problem: :too_few_sides }
 expect parse("A-5") fails BadNotation { at: 0, problem: :too_few_sides }
+expect parse("P 5") fails BadNotation { at: 0, problem: :too_few_sides }
+expect parse("u 3I") fails BadNotation { at: 2, problem: :unknown_letter }
 expect parse("u0I") fails BadNotation { at: 0, problem: :zero_frequency }
 expect parse("P9223372036854775808") fails BadNotation { at: 0, problem: :number_too_large }
 expect parse("k5D") fails BadNotation { at: 0, problem: :unexpected_number }
