@@ -97,9 +97,6 @@ pub proof fn ancestors_exist(
   claim solid.ancestry(face).size == recipe.steps.size + 1
   claim draft.is_part_of(solid.ancestry(face)[start.steps.size], earlier.mesh.counts())
 
-  prove counting.are_stages(solid.lineage.stages, recipe.seed, recipe.steps)
-  prove counting.are_stages(earlier.lineage.stages, start.seed, start.steps)
-
   counting.stages_agree(
     solid.lineage.stages, earlier.lineage.stages, recipe, start, start.steps.size,
   )

@@ -53,7 +53,6 @@ internal fn stages(recipe: Recipe) -> List<Counts> {
   claim if fails TooLarge(_) { edges_of(recipe.seed, recipe.steps) > 1 << 56 }
   claim if fails NotTriangles(refusal) { recipe.steps.get(refusal.step) is some(:subdivide(_)) }
 
-  proof edges_only_grow(recipe.seed, recipe.steps, 0)
   uncountable = TooLarge { edges: none, max_edges: max_count }
   var counts = seed_counts(recipe.seed) else fail uncountable
   var list: List<Counts> = [counts]
@@ -63,6 +62,7 @@ internal fn stages(recipe: Recipe) -> List<Counts> {
     invariant counts.edges == edges_of(recipe.seed, recipe.steps[..index])
     invariant counts.corners >= 2 and counts.faces >= 2
 
+    // If this step has too many edges to count, so does the finished solid.
     proof edges_only_grow(recipe.seed, recipe.steps, index + 1)
     if not can_apply(step, counts) { fail NotTriangles { step: index } }
     counts = counts_after(step, counts) else fail uncountable

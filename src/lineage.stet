@@ -77,7 +77,6 @@ pub fn Lineage.trace(self, element: Element) -> List<Element> {
 
   var ancestors: List<Element> = [element], current = element
   for step, changes in reverse @steps {
-    invariant ancestors.size == @stages.size - step and ancestors[0] == element
     invariant is_part_of(current, @stages[step])
     invariant every back, ancestor in ancestors {
       is_part_of(ancestor, @stages[@steps.size - back])

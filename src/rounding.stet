@@ -20,7 +20,6 @@ internal fn is_folded(mesh: Mesh, face: Face) -> Bool {
       from,
       mesh.corners[face.corners[if at == 0 { face.corners.size - 1 } else { at - 1 }]] - middle,
     )
-    invariant every earlier in 0..at { goes_around(mesh, face, earlier) }
 
     to = mesh.corners[corner] - middle
 
