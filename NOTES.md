@@ -19,6 +19,7 @@
 5. If I'm told that a shape is relaxed, it really is within my tolerance.
 6. Every face can be traced, one step at a time, to the part of the seed that it grew from.
 7. Every strut is on the parts list exactly once, among struts whose lengths are within my tolerance.
+8. A combined step gives me exactly the solid that its spelling does, and never its mirror image.
 
 ## Other rules
 - Steps that apply to only some faces or corners, such as `k5`, are refused. Their results can't be
