@@ -1,5 +1,6 @@
 import ./src/checks {
-  edge_lengths, expect_closed, expect_outward, face_kinds, is_near, middle, turned_inside_out,
+  edge_lengths, expect_closed, expect_outward, expect_single_cover, face_kinds, is_near, middle,
+  turned_inside_out,
 }
 
 const small_seeds: List<Seed> = [
@@ -117,6 +118,17 @@ test "thin faces don't fold over" {
   ] {
     expect builds_as_predicted(recipe)
   }
+}
+
+// Cutting corners again and again leaves slivers between large faces, and a dual folds them.
+const deeply_folded: List<Text> = ["tdtttttY5", "tdttttwT"]
+
+test "a deeply folded recipe is built with no overlaps" {
+  expect_single_cover(build(parse(each(deeply_folded))).mesh)
+}
+
+test "a deeply folded recipe relaxes to a sphere" {
+  expect_single_cover(build(parse(each(deeply_folded))).relax(:sphere).mesh)
 }
 
 fn faces_of(seed: Seed, step: Step) -> List<(Int, Int)> {
