@@ -58,6 +58,7 @@ pub type Solid { pub readonly mesh: Mesh, lineage: Lineage }
 pub fn build(recipe: Recipe, max_edges: Size = default_max_edges) -> Solid
     fails TooLarge | NotTriangles {
   claim if succeeds { result.mesh.counts() == predict(recipe) }
+  claim if succeeds { goals.has_no_folds(result.mesh) }
   claim succeeds == (predict(recipe) succeeds and predict(recipe).edges <= max_edges)
   claim if fails TooLarge(_) { counting.edges_of(recipe.seed, recipe.steps) > max_edges }
   claim if fails NotTriangles(_) { predict(recipe) fails NotTriangles(_) }

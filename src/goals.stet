@@ -8,7 +8,7 @@ import ./mesh { Edge, Face, Mesh, Point }
 pub type Goal = flat_faces | sphere
 
 pub spec fn meets(mesh: Mesh, goal: Goal, tolerance: F64) -> Bool {
-  (every face in mesh.faces { faces_outward(mesh, face) }) and match goal {
+  has_no_folds(mesh) and match goal {
     :flat_faces => (every face in mesh.faces { is_flat(mesh, face, tolerance) })
       and (every edge in mesh.edges { touches_sphere(mesh, edge, tolerance) })
     :sphere => every corner in mesh.corners { is_on_sphere(corner, tolerance) }
@@ -38,6 +38,10 @@ pub spec fn touches_sphere(mesh: Mesh, edge: Edge, tolerance: F64) -> Bool {
 
 pub spec fn is_on_sphere(point: Point, tolerance: F64) -> Bool {
   -tolerance <= point.length() - 1.0 <= tolerance
+}
+
+pub spec fn has_no_folds(mesh: Mesh) -> Bool {
+  every face in mesh.faces { faces_outward(mesh, face) }
 }
 
 // Seen from the origin, every side goes counterclockwise around the mean of the face's corners.

@@ -6,6 +6,7 @@ import ./counting {
 import ./cuts
 import ./draft { Child }
 import ./flips
+import ./goals { has_no_folds }
 import ./lineage { Lineage }
 import ./mesh { Counts, Mesh }
 import ./recipes { Recipe, Seed, Step }
@@ -21,6 +22,7 @@ pub fn grow(recipe: Recipe, max_edges: Size) -> Grown {
     result.mesh.counts() == predict(recipe) and result.mesh.edges.size <= max_edges
   }
 
+  claim if succeeds { has_no_folds(result.mesh) }
   claim if succeeds { result.lineage.stages == stages(recipe) }
   claim if fails TooLarge(_) { edges_of(recipe.seed, recipe.steps) > max_edges }
   claim if fails NotTriangles(_) { predict(recipe) fails NotTriangles(_) }

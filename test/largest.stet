@@ -15,7 +15,25 @@ fn check(text: Str, goal: Goal) {
   Console.print("{text}: {counts.edges} edges are within {solid.deviation(goal)} of {goal}")
 }
 
+// Long runs of cuts fold faces the most. This tries every way to put duals among them.
+fn check_runs_of_cuts(start: Text, cuts: Size) {
+  var recipes: List<Text> = [start]
+  for _ in 0..cuts {
+    recipes = recipes.flat_map(text => ["t{text}", "dt{text}"])
+    for text in recipes {
+      solid = polyhedra.build(polyhedra.parse(text))
+      if not solid.deviation(:sphere).is_finite() { fail BuiltWithFold { text } }
+      _ = solid.relax(:sphere)
+    }
+  }
+}
+
+data BuiltWithFold { text: Text }
+
 fn main() {
+  check_runs_of_cuts("Y5", 7)
+  check_runs_of_cuts("wT", 5)
+
   // These are at the default limit, or just under it.
   for text in ["du182I", "Y500000", "gY100000"] { check(text, :sphere) }
 
