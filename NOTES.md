@@ -20,6 +20,7 @@
 6. Every face can be traced, one step at a time, to the part of the seed that it grew from.
 7. Every strut is on the parts list exactly once, among struts whose lengths are within my tolerance.
 8. A combined step gives me exactly the solid that its spelling does, and never its mirror image.
+9. No solid that I'm given has a face folded over its neighbors, even before I relax it.
 
 ## Other rules
 - Steps that apply to only some faces or corners, such as `k5`, are refused. Their results can't be
@@ -32,7 +33,8 @@
 - Two duals in a row cancel exactly, and so do two reflections. `u1` changes nothing.
 - Seen from outside, `g`, `p` and `w` twist each face counterclockwise, and `s` turns it clockwise.
 - If a step or relaxing to a sphere folds thin faces over, their corners are smoothed until they
-  open out.
+  open out. If 200 rounds don't do it, the whole solid takes its canonical shape, pushed out to the
+  sphere.
 - In an ancestry, a part comes from the one that it replaces, or else from the edge or the face that
   it was drawn on. A combined step, such as `e`, counts as one stage.
 - Seeds stand along the z axis, and the icosahedron, the octahedron and pyramids have a corner on top.

@@ -1,6 +1,6 @@
 import ./src/checks {
-  edge_lengths, expect_closed, expect_outward, expect_single_cover, face_kinds, is_near, middle,
-  turned_inside_out,
+  collapsed, edge_lengths, expect_closed, expect_outward, expect_single_cover, face_kinds, is_near,
+  middle,
 }
 
 const small_seeds: List<Seed> = [
@@ -246,7 +246,7 @@ test "a solid's deviation is from the goal that's asked about" {
 
 test "a solid that can't be relaxed is refused, and the tolerance is a billionth by default" {
   cube = build(parse("C"))
-  _ = Solid { ..cube, mesh: turned_inside_out(cube.mesh) }.relax(:sphere) catch e {
+  _ = Solid { ..cube, mesh: collapsed(cube.mesh) }.relax(each(Goal.all)) catch e {
     expect e == NotRelaxed { deviation: F64.infinity(), tolerance: 1e-9 }
     return
   }

@@ -102,8 +102,8 @@ pub fn expect_single_cover(mesh: Mesh) {
   expect is_near(total, 4.0 * pi)
 }
 
-// No recipe builds this, and it can't be relaxed to a sphere.
-pub fn turned_inside_out(take mesh: Mesh) -> Mesh {
-  mesh.move_corners(mesh.corners.map(corner => -corner))
+// No recipe builds this, and it can't be relaxed, since its corners are all in one place.
+pub fn collapsed(take mesh: Mesh) -> Mesh {
+  mesh.move_corners(List.filled(mesh.corners.size, mesh.corners[0]))
   mesh
 }

@@ -18,8 +18,9 @@ internal fn touch_points(mesh: Mesh, sides: [Side], fans: [List<Size>]) -> List<
   logs = circle_sizes(mesh, sides, mesh.edges[pole])
 
   // The circles are smallest opposite the pole, so the layout starts there and works outward.
-  pole_place = mesh.corners[mesh.edges[pole].from] + mesh.corners[mesh.edges[pole].to]
-  candidates = List.filled_by(mesh.corners.size, at => at).filter(at => logs[at].is_finite())
+  Edge { from, to, .. } = mesh.edges[pole]
+  pole_place = mesh.corners[from] + mesh.corners[to]
+  candidates = List.filled_by(mesh.corners.size, at => at).filter(at => at != from and at != to)
   start =
     candidates.min_by(at => mesh.corners[at].dot(pole_place)) else panic("a solid has corners")
   flat_points = lay_out(sides, fans, logs, start)

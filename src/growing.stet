@@ -10,7 +10,7 @@ import ./goals { has_no_folds }
 import ./lineage { Lineage }
 import ./mesh { Counts, Mesh }
 import ./recipes { Recipe, Seed, Step }
-import ./rounding { round_off, open_folds }
+import ./rounding { is_folded, open_folds, round_off }
 import ./seeds
 import ./subdivide { subdivide }
 import ./twists
@@ -42,6 +42,10 @@ pub fn grow(recipe: Recipe, max_edges: Size) -> Grown {
   }
 
   sprout.flip()
+  if sprout.mesh.faces.any(face => is_folded(sprout.mesh, face)) {
+    panic("a fold couldn't be opened")
+  }
+
   Grown { mesh: sprout.mesh, lineage: sprout.lineage }
 }
 

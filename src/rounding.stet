@@ -1,9 +1,10 @@
 // Keeps a solid's faces spread over the sphere, with none of them folded over its neighbors.
 
+import ./canonical { canonical_corners }
 import ./goals { faces_outward, goes_around }
 import ./mesh { Face, Mesh, Point, onto_sphere }
 
-// Of thousands of lopsided recipes that were tried, none needed half as many.
+// Most folds open in a few rounds, but those from a long run of cuts may take far more.
 const max_smoothing_rounds = 200
 
 // Moves every corner straight out to the unit sphere.
@@ -33,7 +34,8 @@ internal fn is_folded(mesh: Mesh, face: Face) -> Bool {
 }
 
 // A step can fold the thin faces of a lopsided solid. This pulls their corners toward their
-// neighbors until they open out, and leaves a mesh with no folds as it is.
+// neighbors until they open out, and leaves a mesh with no folds as it is. If that takes too long,
+// it starts again from the canonical form, which is slow to find but convex, and so has no folds.
 internal fn open_folds(edit mesh: Mesh) {
   claim mesh.corners.size == old mesh.corners.size
   claim mesh.edges == old mesh.edges and mesh.faces == old mesh.faces
@@ -50,6 +52,10 @@ internal fn open_folds(edit mesh: Mesh) {
     if not has_folds { return }
     mesh.move_corners(smoothed(mesh, is_loose))
   }
+
+  // If the form is too fine for floats, the folds stay. `grow` and `relax` both check for them.
+  corners = canonical_corners(mesh).filter_map(corner => corner.normalize())
+  if corners.size == mesh.corners.size { mesh.move_corners(corners) }
 }
 
 // All the corners move at once, so that the solid keeps its symmetry.
