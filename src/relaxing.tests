@@ -216,3 +216,13 @@ test "relaxing to a sphere opens a fold, and leaves the corners of the other fac
     }
   }
 }
+
+fn expect_same_corners(a: Mesh, b: Mesh) {
+  for index, corner in a.corners { expect is_near((corner - b.corners[index]).length(), 0.0) }
+}
+
+// No symmetry of a twisted pyramid fixes how far it's turned around its axis.
+test "flattening a flat solid again doesn't turn it" {
+  mesh = flat(each("dwY6", "pY9"))
+  expect_same_corners(relax(mesh, :flat_faces, 1e-9), mesh)
+}
