@@ -226,3 +226,20 @@ test "flattening a flat solid again doesn't turn it" {
   mesh = flat(each("dwY6", "pY9"))
   expect_same_corners(relax(mesh, :flat_faces, 1e-9), mesh)
 }
+
+type Base = Int where 3 <= it <= 12
+
+// Pyramids have the least symmetry of the seeds, so they leave relaxing the most freedom.
+test "however often a solid is relaxed, each goal leaves it where it did before" (
+  base: Base,
+  steps: [Step; 2],
+  later_goals: [Goal; 3],
+) {
+  var mesh = grow(Recipe { seed: :pyramid(base), steps }, 600).mesh catch _ { return }
+  mesh = relax(mesh, :flat_faces, 1e-9)
+  (flattened, ball) = (copy mesh, relax(mesh, :sphere, 1e-9))
+  for goal in later_goals {
+    mesh = relax(mesh, goal, 1e-9)
+    expect_same_corners(mesh, if goal == :sphere { ball } else { flattened })
+  }
+}
