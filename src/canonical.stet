@@ -19,9 +19,9 @@ internal fn canonical_corners(mesh: Mesh) -> List<Point> {
   var points = touch_points(mesh, sides, fans)
   balance(edit points)
 
-  targets = mesh.edges.map(edge => mesh.corners[edge.from] + mesh.corners[edge.to])
-  rotation = best_rotation(points, targets)
-  fans.map(fan => rotation.apply(cone_tip(fan.map(at => points[sides[at].edge]))))
+  corners = fans.map(fan => cone_tip(fan.map(at => points[sides[at].edge])))
+  rotation = best_rotation(corners, mesh.corners)
+  corners.map(corner => rotation.apply(corner))
 }
 
 // Returns the point whose horizon on the sphere is the circle through these points.
