@@ -62,6 +62,7 @@ pub fn build(recipe: Recipe, max_edges: Size = default_max_edges) -> Solid
   claim succeeds == (predict(recipe) succeeds and predict(recipe).edges <= max_edges)
   claim if fails TooLarge(_) { counting.edges_of(recipe.seed, recipe.steps) > max_edges }
   claim if fails NotTriangles(_) { predict(recipe) fails NotTriangles(_) }
+  claim if fails NotTriangles(refusal) { recipe.steps.get(refusal.step) is some(:subdivide(_)) }
   claim if succeeds {
     counting.are_stages(result.lineage.stages, recipe.seed, recipe.steps)
   }

@@ -26,6 +26,7 @@ pub fn grow(recipe: Recipe, max_edges: Size) -> Grown {
   claim if succeeds { result.lineage.stages == stages(recipe) }
   claim if fails TooLarge(_) { edges_of(recipe.seed, recipe.steps) > max_edges }
   claim if fails NotTriangles(_) { predict(recipe) fails NotTriangles(_) }
+  claim if fails NotTriangles(refusal) { recipe.steps.get(refusal.step) is some(:subdivide(_)) }
   claim if fails { plant never called and Sprout.apply never called }
 
   expected = stages(recipe) catch TooLarge(_) { fail TooLarge { edges: none, max_edges } }
