@@ -8,7 +8,9 @@
 - **Which shape has "flat faces"?** Many do. Relaxing picks the canonical one, whose edges all touch
   the unit sphere, since it's convex, keeps every symmetry and exists for every recipe.
 - **What does relaxing "toward a sphere" change?** Each corner moves straight out to the sphere, and
-  struts aren't evened out, so that a dome has the lengths that published tables give.
+  struts aren't evened out, so that a dome has the lengths that published tables give. So a ball
+  can have dents, as `u4T` and `kI` do, and a lopsided one can have tiny struts. At a radius of a
+  meter, those of `cP100` run from 1.3 to 63 mm, or from 21 mm if it's flattened first.
 
 ## Rules that must always hold
 1. Every edge borders exactly two faces, so my solid has no holes and no fins.
