@@ -1,16 +1,7 @@
 # Notes
 
 ## Open questions about the spec
-- **What is a "twist"?** The spec names it but doesn't define it. There are four twisting steps,
-  under their usual names: gyro, snub, propeller and whirl.
-- **How large is "oversized"?** The spec gives no number. A recipe is refused if it would have more
-  than a million edges, and the caller can choose another limit.
-- **Which shape has "flat faces"?** Many do. Relaxing picks the canonical one, whose edges all touch
-  the unit sphere, since it's convex, keeps every symmetry and exists for every recipe.
-- **What does relaxing "toward a sphere" change?** Each corner moves straight out to the sphere, and
-  struts aren't evened out, so that a dome has the lengths that published tables give. So a ball
-  can have dents, as `u4T` and `kI` do, and a lopsided one can have tiny struts. At a radius of a
-  meter, those of `cP100` run from 1.3 to 63 mm, or from 21 mm if it's flattened first.
+None.
 
 ## Rules that must always hold
 1. Every edge borders exactly two faces, so my solid has no holes and no fins.
@@ -23,8 +14,22 @@
 7. Every strut is on the parts list exactly once, among struts whose lengths are within my tolerance.
 8. A combined step gives me exactly the solid that its spelling does, and never its mirror image.
 9. No solid that I'm given has a face folded over its neighbors, even before I relax it.
+10. My dome is one piece with one rim. Each rim strut borders one panel, every other strut borders
+    two, and hubs minus struts plus panels is one.
+11. A leveled dome has every rim hub at one height, every other hub above it, and no panel folded
+    over.
+12. Every hub, strut and panel of my dome is on its list exactly once, among others whose lengths
+    and openings are within my tolerances.
 
 ## Other rules
+- A "twist" is one of four steps, under their usual names: gyro, snub, propeller and whirl.
+- A recipe is "oversized" if it would have more than a million edges, or the caller's own limit.
+- Of the many shapes with flat faces, relaxing picks the canonical one, whose edges all touch the
+  unit sphere.
+- Relaxing to a sphere moves each corner straight out, and doesn't even out struts, so that a dome
+  has the lengths that published tables give. So a ball can have dents, as `u4T` and `kI` do, and a
+  lopsided one can have tiny struts. At a radius of a meter, those of `cP100` run from 1.3 to 63 mm,
+  or from 21 mm if it's flattened first.
 - Steps that apply to only some faces or corners, such as `k5`, are refused. Their results can't be
   predicted from counts alone.
 - Blanks may come between a recipe's terms, but not between a letter and its number.
@@ -44,3 +49,23 @@
 - The tolerance of `relax` only decides whether it succeeds. A loose one gives the same shape in the
   same time.
 - The same recipe and calls always give the same solid.
+
+### Domes
+- Row 1 is the face on top, on the z axis, or the faces around the corner that's there, even if a
+  dent leaves other corners higher. Each later row is the remaining faces that share a corner with
+  the row before.
+- A cut is refused if it takes no rows or leaves none, or if its rim isn't a single loop that passes
+  no hub twice.
+- Hubs, struts and panels are numbered from 0, in the order of the solid's corners, edges and faces.
+  The rim starts at its lowest-numbered hub, and goes counterclockwise from above.
+- Leveling moves each rim hub to the rim's mean height, at the same bearing and distance from the
+  center. It's refused if a rim hub can't get there, another hub wouldn't be above the floor, or a
+  panel would fold over. The refusal gives the first of those that applies, and the lowest-numbered
+  hub or panel that it applies to.
+- A panel is folded over by the same rule as a face: seen from the center, one of its sides fails to
+  go counterclockwise around the mean of its corners.
+- A bend is negative where a strut rises outward, as it does from a hub in a dent.
+- All of a dome's openings are grouped together, as lengths are, within 0.1° by default.
+- Two hubs or panels are of one kind exactly when they read the same, counterclockwise from outside,
+  from some starting strut. A rim hub is read from one rim strut to the other, and matches only rim
+  hubs. Kinds with more members come first, then those with the lowest-numbered member.
