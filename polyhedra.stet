@@ -12,6 +12,7 @@ import ./src/notation
 import ./src/parts
 import ./src/recipes
 import ./src/relaxing
+import ./src/rows { find_rows }
 import ./src/seeds
 import ./src/subdivide
 
@@ -157,3 +158,6 @@ pub fn Solid.parts(self, radius: Radius = 1.0, tolerance: Tolerance = 1e-6) -> L
 
   parts.group(@edge_lengths(radius), tolerance)
 }
+
+// Counts the rows of faces, from the one on top to the one at the bottom.
+pub fn Solid.row_count(self) -> Size { find_rows(@mesh).size }

@@ -334,3 +334,15 @@ expect "{NotRelaxed { deviation: 0.5, tolerance: 0.25 }}"
 
 expect "{NotRelaxed { deviation: F64.infinity(), tolerance: 0.25 }}"
   == "the shape couldn't be relaxed without folding a face"
+
+fn row_count_of(text: Str) -> Size { build(parse(text)).row_count() }
+
+test row_count_of {
+  "u3I" => 9
+  "u2I" => 6
+  "tI"  => 6
+  "oC"  => 4
+  "C"   => 3
+  "cO"  => 3
+  "Y50" => 2
+}
