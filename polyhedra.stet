@@ -3,6 +3,8 @@
 pub module
 
 import ./src/counting
+import ./src/cutting
+import ./src/domes
 import ./src/draft
 import ./src/goals
 import ./src/growing
@@ -31,11 +33,17 @@ pub type Goal = goals.Goal
 pub type Tolerance = relaxing.Tolerance
 pub type Length = parts.Length
 pub type Part = parts.Part
+pub type Dome = domes.Dome
+pub type Hub = domes.Hub
+pub type Strut = domes.Strut
+pub type Panel = domes.Panel
 pub type BadNotation = notation.BadNotation
 pub type NotationProblem = notation.NotationProblem
 pub type TooLarge = counting.TooLarge
 pub type NotTriangles = counting.NotTriangles
 pub type NotRelaxed = relaxing.NotRelaxed
+pub type RowsOutOfRange = cutting.RowsOutOfRange
+pub type BrokenRim = cutting.BrokenRim
 
 // Reads a recipe in Conway's notation, such as "tI" or "du3A3". Its steps go from right to left.
 pub fn parse(text: Str) -> Recipe fails BadNotation { notation.parse(text) }
@@ -161,3 +169,8 @@ pub fn Solid.parts(self, radius: Radius = 1.0, tolerance: Tolerance = 1e-6) -> L
 
 // Counts the rows of faces, from the one on top to the one at the bottom.
 pub fn Solid.row_count(self) -> Size { find_rows(@mesh).size }
+
+// Cuts a dome from this many rows, counted from the top.
+pub fn Solid.dome(self, rows: Int) -> Dome fails RowsOutOfRange | BrokenRim {
+  cutting.cut(@mesh, rows)
+}
