@@ -31,12 +31,14 @@ pub type Step = recipes.Step
 pub type Recipe = recipes.Recipe
 pub type Goal = goals.Goal
 pub type Tolerance = relaxing.Tolerance
+pub type Radius = parts.Radius
 pub type Length = parts.Length
 pub type Part = parts.Part
 pub type Dome = domes.Dome
 pub type Hub = domes.Hub
 pub type Strut = domes.Strut
 pub type Panel = domes.Panel
+pub type Bends = domes.Bends
 pub type BadNotation = notation.BadNotation
 pub type NotationProblem = notation.NotationProblem
 pub type TooLarge = counting.TooLarge
@@ -142,9 +144,6 @@ pub fn Solid.deviation(self, goal: Goal) -> F64 {
 
   relaxing.deviation(@mesh, goal)
 }
-
-// The upper limit only keeps lengths from overflowing.
-pub type Radius = F64 where 0.0 < it <= 1e100
 
 // Returns the length of each edge, if the unit sphere is scaled to this radius.
 pub fn Solid.edge_lengths(self, radius: Radius = 1.0) -> List<Length> {

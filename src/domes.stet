@@ -1,6 +1,8 @@
 // The part of a solid that stands above a rim, as a builder sees it.
 
 import ./mesh { Point }
+import ./parts { Length, Part, Radius }
+import ./relaxing { Tolerance }
 
 // `corner` is its number in the solid's mesh. Its struts go counterclockwise, seen from outside,
 // and those of a rim hub go from one rim strut to the other.
@@ -33,3 +35,48 @@ internal fn assemble(
   if hubs.size - struts.size + panels.size != 1 { panic("the panels have a hole or come apart") }
   Dome { hubs, struts, panels, rim }
 }
+
+// From the lowest rim hub to the highest hub, if the unit sphere is scaled to this radius.
+pub fn Dome.height(self, radius: Radius = 1.0) -> F64 {
+  @rise_above_rim(@hubs.map(hub => hub.place.z)) * radius
+}
+
+// From the lowest rim hub to the highest rim hub.
+pub fn Dome.out_of_level(self, radius: Radius = 1.0) -> F64 {
+  @rise_above_rim(@rim_heights()) * radius
+}
+
+internal fn Dome.rim_heights(self) -> List<F64> { @rim.map(hub => @hubs[hub].place.z) }
+
+fn Dome.rise_above_rim(self, heights: [F64]) -> F64 {
+  highest = heights.max() else panic("every dome has hubs")
+  lowest = @rim_heights().min() else panic("every dome has a rim")
+  highest - lowest
+}
+
+pub fn Dome.strut_lengths(self, radius: Radius = 1.0) -> List<Length> {
+  @struts.map(strut => Length((@hubs[strut.to].place - @hubs[strut.from].place).length() * radius))
+}
+
+// Lists the dome's own struts to cut, as a solid's `parts` does.
+pub fn Dome.parts(self, radius: Radius = 1.0, tolerance: Tolerance = 1e-6) -> List<Part> {
+  parts.group(@strut_lengths(radius), tolerance)
+}
+
+// At each end of a strut, the degrees by which it dips inward from the plane that's square to the
+// line from the center to that hub. It's negative if the strut rises outward.
+pub data Bends { from: F64, to: F64 }
+
+// Returns the bends of each strut.
+pub fn Dome.bends(self) -> List<Bends> {
+  @struts.map(strut => {
+    (from, to) = (@hubs[strut.from].place, @hubs[strut.to].place)
+    Bends {
+      from: 90.0 - degrees_between(-from, to - from),
+      to: 90.0 - degrees_between(-to, from - to),
+    }
+  })
+}
+
+// Unlike an arc cosine, this stays accurate near 0 and 180.
+fn degrees_between(a: Point, b: Point) -> F64 { a.cross(b).length().atan2(a.dot(b)).to_degrees() }

@@ -2,9 +2,13 @@
 
 import ./relaxing { Tolerance }
 
+// The upper limit only keeps lengths from overflowing.
+pub type Radius = F64 where 0.0 < it <= 1e100
+
 pub type Length = F64 where it >= 0.0 and it.is_finite()
 
-// Struts that can all be cut to the same length. `edges` has their positions in the mesh.
+// Struts that can all be cut to the same length. `edges` has their positions in the mesh's edges,
+// or in a dome's struts.
 pub data Part { shortest: Length, longest: Length, edges: List<Size> }
 
 // The length to cut, which is within half the tolerance of each strut's own.

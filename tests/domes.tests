@@ -1,6 +1,6 @@
 // Domes with well-known figures, as a program that imports the package sees them.
 
-import polyhedra { BrokenRim, Dome, RowsOutOfRange }
+import polyhedra { BrokenRim, Dome, Radius, RowsOutOfRange }
 import /src/samples { ball, flat }
 
 // Hubs, struts, panels and rim hubs.
@@ -46,3 +46,39 @@ expect "{RowsOutOfRange { rows: 4, row_count: 3 }}"
 
 expect "{BrokenRim { rows: 2 }}"
   == "the rim below row 2 isn't a single loop that passes each hub once"
+
+fn stance(dome: Dome, radius: Radius = 2500.0) -> Text {
+  "{dome.height(radius).to_fixed(1)} high, {dome.out_of_level(radius).to_fixed(1)} out of level"
+}
+
+test "a dome is measured from its lowest rim hub" {
+  expect stance(ball("u3I").dome(5)) == "2969.0 high, 39.9 out of level"
+  expect stance(ball("u2I").dome(3)) == "2500.0 high, 0.0 out of level"
+  expect stance(flat("tI").dome(3), 1000.0) == "1134.2 high, 350.5 out of level"
+  expect stance(ball("C").dome(1)) == "0.0 high, 0.0 out of level"
+}
+
+fn cut_list(dome: Dome, radius: Radius = 2500.0) -> Text {
+  dome.parts(radius, 0.5).map(part => "{part.edges.size} of {part.length().to_fixed(1)}").join(", ")
+}
+
+test "a dome's parts list has only its own struts" {
+  expect cut_list(ball("u3I").dome(5)) == "30 of 871.5, 55 of 1008.9, 80 of 1031.0"
+  expect cut_list(ball("u2I").dome(3)) == "30 of 1366.3, 35 of 1545.1"
+  expect cut_list(flat("tI").dome(3), 1000.0) == "55 of 412.0"
+  expect cut_list(flat("oC").dome(2), 1000.0) == "12 of 640.8, 16 of 828.4"
+}
+
+// For each part, the different pairs of bends that its struts have, with the smaller first.
+fn bend_list(dome: Dome) -> List<Text> {
+  bends = dome.bends()
+  dome.parts(2500.0, 0.5).map(part => {
+    pairs = part.edges.map(strut => [bends[strut].from, bends[strut].to].sorted_by(bend => bend))
+    Set.of(pairs.map(pair => "{pair[0].to_fixed(2)} {pair[1].to_fixed(2)}")).keys().join(" or ")
+  })
+}
+
+test "a strut's bends only differ if its hubs aren't equally far out" {
+  expect bend_list(ball("u3I").dome(5)) == ["10.04 10.04", "11.64 11.64", "11.90 11.90"]
+  expect bend_list(flat("oC").dome(2)) == ["12.76 22.50", "22.50 22.50"]
+}
