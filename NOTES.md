@@ -64,6 +64,8 @@ None.
   hub or panel that it applies to.
 - A panel is folded over by the same rule as a face: seen from the center, one of its sides fails to
   go counterclockwise around the mean of its corners.
+- A hub that would be exactly on the floor, or a panel exactly on the point of folding, is refused
+  too. So that rounding doesn't decide those, a gap of up to 1e-12 of the radius counts as none.
 - A bend is negative where a strut rises outward, as it does from a hub in a dent.
 - All of a dome's openings are grouped together, as lengths are, within 0.1° by default.
 - Two hubs or panels are of one kind exactly when they read the same, counterclockwise from outside,

@@ -8,6 +8,7 @@ import ./src/domes
 import ./src/draft
 import ./src/goals
 import ./src/growing
+import ./src/leveling
 import ./src/lineage { Lineage }
 import ./src/mesh
 import ./src/notation
@@ -46,6 +47,7 @@ pub type NotTriangles = counting.NotTriangles
 pub type NotRelaxed = relaxing.NotRelaxed
 pub type RowsOutOfRange = cutting.RowsOutOfRange
 pub type BrokenRim = cutting.BrokenRim
+pub type NotLeveled = leveling.NotLeveled
 
 // Reads a recipe in Conway's notation, such as "tI" or "du3A3". Its steps go from right to left.
 pub fn parse(text: Str) -> Recipe fails BadNotation { notation.parse(text) }

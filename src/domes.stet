@@ -1,5 +1,6 @@
 // The part of a solid that stands above a rim, as a builder sees it.
 
+import ./leveling { NotLeveled }
 import ./mesh { Point }
 import ./parts { Length, Part, Radius }
 import ./relaxing { Tolerance }
@@ -35,6 +36,12 @@ internal fn assemble(
   if hubs.size - struts.size + panels.size != 1 { panic("the panels have a hole or come apart") }
   Dome { hubs, struts, panels, rim }
 }
+
+internal fn Dome.move_hub(edit self, hub: Size, place: Point) { @hubs[hub].place = place }
+
+// Returns the dome with each rim hub moved to the rim's mean height, at the same bearing and the
+// same distance from the center. That can warp panels that aren't triangles.
+pub fn Dome.level(take self) -> Dome fails NotLeveled { leveling.level(self) }
 
 // From the lowest rim hub to the highest hub, if the unit sphere is scaled to this radius.
 pub fn Dome.height(self, radius: Radius = 1.0) -> F64 {

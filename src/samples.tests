@@ -8,7 +8,7 @@ pub fn flat(text: Str) -> Solid { polyhedra.build(polyhedra.parse(text)).relax(:
 
 // Runs the test once for each of many small solids, rough and relaxed.
 pub fn each_solid() -> Solid {
-  steps = each("", "d", "k", "t", "a", "c", "g", "rp", "w", "s", "ga", "kt", "u2k")
+  steps = each("", "d", "k", "t", "a", "c", "g", "rp", "w", "s", "ga", "tk", "ec", "uk")
   rough = polyhedra.build(polyhedra.parse(steps + each("T", "O", "P3", "A5", "Y8")))
   match each(0..3) {
     0 => rough
