@@ -1,7 +1,10 @@
 # Notes
 
 ## Open questions about the spec
-None.
+- **Does a leveled rim that crosses itself count as a fold?** The rule for a solid's faces looks at
+  one face at a time. When four rows of `ptC` on a sphere are leveled, each panel passes it, but rim
+  struts cut through each other on the floor, and panels lie over their neighbors. Nobody could
+  build that, so it's refused as a fold. About one cut in a thousand does this.
 
 ## Rules that must always hold
 1. Every edge borders exactly two faces, so my solid has no holes and no fins.
@@ -60,10 +63,10 @@ None.
   The rim starts at its lowest-numbered hub, and goes counterclockwise from above.
 - Leveling moves each rim hub to the rim's mean height, at the same bearing and distance from the
   center. It's refused if a rim hub can't get there, another hub wouldn't be above the floor, or a
-  panel would fold over. The refusal gives the first of those that applies, and the lowest-numbered
-  hub or panel that it applies to.
+  panel would fold over. The refusal gives the first of those that applies, and a hub or panel
+  that it applies to.
 - A panel is folded over by the same rule as a face: seen from the center, one of its sides fails to
-  go counterclockwise around the mean of its corners.
+  go counterclockwise around the mean of its corners. So is one whose rim strut crosses another.
 - A hub that would be exactly on the floor, or a panel exactly on the point of folding, is refused
   too. So that rounding doesn't decide those, a gap of up to 1e-12 of the radius counts as none.
 - A bend is negative where a strut rises outward, as it does from a hub in a dent.

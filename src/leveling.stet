@@ -1,7 +1,8 @@
 // Moves a dome's rim onto a floor, and then checks that what stands on it is still a dome.
 
-import vectors { Vec3 }
-import ./domes { Dome, Hub, Panel }
+import math { tau }
+import vectors { Vec2, Vec3 }
+import ./domes { Dome, Hub, Panel, Strut }
 import ./mesh { Point }
 
 // Each case has the number of one of the dome's hubs or panels.
@@ -41,6 +42,7 @@ internal fn level(take dome: Dome) -> Dome {
     if is_folded(dome.hubs, panel) { fail NotLeveled.panel_folds(index) }
   }
 
+  if panel_with_crossed_rim(dome) is some(panel) { fail NotLeveled.panel_folds(panel) }
   dome
 }
 
@@ -75,4 +77,39 @@ fn is_folded(hubs: [Hub], panel: Panel) -> Bool {
   }
 
   false
+}
+
+// A rim strut as it lies on the floor. It covers the bearings from `start` to `start + width`.
+data Footprint { panel: Size, from: Vec2<F64>, to: Vec2<F64>, start: F64, width: F64 }
+
+fn Footprint.new(hubs: [Hub], strut: Strut) -> Footprint {
+  (from, to) = (hubs[strut.from].place.xy(), hubs[strut.to].place.xy())
+  turn = from.cross(to).atan2(from.dot(to))
+  first = if turn < 0.0 { to } else { from }
+  Footprint { panel: strut.left, from, to, start: first.y.atan2(first.x), width: turn.abs() }
+}
+
+// Whether the other strut has an end on each side of this one's line.
+fn Footprint.splits(self, other: Footprint) -> Bool {
+  along = @to - @from
+  along.cross(other.from - @from) * along.cross(other.to - @from) < 0.0
+}
+
+// A rim that doubles back can cross itself once it's level. One panel then lies over another,
+// though each faces outward. Only struts that share a bearing can cross, so just those are
+// compared.
+fn panel_with_crossed_rim(dome: Dome) -> Size? {
+  footprints = dome.struts
+    .filter(strut => strut.is_on_rim())
+    .map(strut => Footprint(dome.hubs, strut))
+    .sorted_by(footprint => footprint.start)
+  for at, footprint in footprints {
+    for ahead in 1..footprints.size {
+      other = footprints[(at + ahead) % footprints.size]
+      if (other.start - footprint.start).floor_mod(tau) > footprint.width { break }
+      if footprint.splits(other) and other.splits(footprint) { return footprint.panel }
+    }
+  }
+
+  none
 }
