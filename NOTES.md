@@ -74,3 +74,5 @@
 - Two hubs or panels are of one kind exactly when they read the same, counterclockwise from outside,
   from some starting strut. A rim hub is read from one rim strut to the other, and matches only rim
   hubs. Kinds with more members come first, then those with the lowest-numbered member.
+- Any other kind's reading starts where it sorts first, by each strut's part, the next strut's part
+  and the opening between them. A member's own list of struts may start elsewhere.

@@ -8,6 +8,7 @@ import ./src/domes
 import ./src/draft
 import ./src/goals
 import ./src/growing
+import ./src/kinds
 import ./src/leveling
 import ./src/lineage { Lineage }
 import ./src/mesh
@@ -40,6 +41,8 @@ pub type Hub = domes.Hub
 pub type Strut = domes.Strut
 pub type Panel = domes.Panel
 pub type Bends = domes.Bends
+pub type Kind = kinds.Kind
+pub type Group = kinds.Group
 pub type BadNotation = notation.BadNotation
 pub type NotationProblem = notation.NotationProblem
 pub type TooLarge = counting.TooLarge

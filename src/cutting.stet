@@ -1,6 +1,7 @@
 // Cuts the top rows from a solid, and joins them up as hubs, struts and panels.
 
 import ./domes { Dome, Hub, Panel, Strut }
+import ./loops { starting_at }
 import ./mesh { Edge, Mesh }
 import ./rows { find_rows }
 import ./selection { Selection }
@@ -69,7 +70,7 @@ fn struts_around(fan: [Side], faces: Selection, edges: Selection) -> List<Size> 
     0
   }
 
-  (fan[start..] + fan[..start]).filter_map(side => edges.find(side.edge))
+  starting_at(fan, start).filter_map(side => edges.find(side.edge))
 }
 
 // A strut leads the same way as its edge, unless that would leave no panel on its left.

@@ -1,5 +1,6 @@
 // The part of a solid that stands above a rim, as a builder sees it.
 
+import ./kinds { Figure, Kind }
 import ./leveling { NotLeveled }
 import ./mesh { Point }
 import ./parts { Length, Part, Radius }
@@ -83,6 +84,63 @@ pub fn Dome.bends(self) -> List<Bends> {
       to: 90.0 - degrees_between(-to, from - to),
     }
   })
+}
+
+// Lists the kinds of hubs. Their struts are grouped as `parts` groups them, and their openings
+// within `angle_tolerance` degrees.
+pub fn Dome.hub_kinds(
+  self,
+  radius: Radius = 1.0,
+  tolerance: Tolerance = 1e-6,
+  angle_tolerance: Tolerance = 0.1,
+) -> List<Kind> {
+  kinds.sort(@hub_figures(radius), @parts(radius, tolerance), angle_tolerance)
+}
+
+// Lists the kinds of panels. Each opening is both a hub's and a panel's, so the groups are the
+// same.
+pub fn Dome.panel_kinds(
+  self,
+  radius: Radius = 1.0,
+  tolerance: Tolerance = 1e-6,
+  angle_tolerance: Tolerance = 0.1,
+) -> List<Kind> {
+  kinds.sort(@panel_figures(radius), @parts(radius, tolerance), angle_tolerance)
+}
+
+fn Dome.hub_figures(self, radius: Radius) -> List<Figure> {
+  lengths = @strut_lengths(radius)
+  List.filled_by(@hubs.size, hub => {
+    struts = @hubs[hub].struts
+    openings = if @struts[struts[0]].is_on_rim() { struts.size - 1 } else { struts.size }
+    Figure {
+      lengths: struts.map(strut => lengths[strut]),
+      openings: List.filled_by(
+        openings,
+        at => @opening(hub, struts[at], struts[(at + 1) % struts.size]),
+      ),
+    }
+  })
+}
+
+fn Dome.panel_figures(self, radius: Radius) -> List<Figure> {
+  lengths = @strut_lengths(radius)
+  @panels.map(panel => Figure {
+    lengths: panel.struts.map(strut => lengths[strut]),
+    openings: List.filled_by(panel.struts.size, at => {
+      next = (at + 1) % panel.struts.size
+      @opening(panel.hubs[next], panel.struts[next], panel.struts[at])
+    }),
+  })
+}
+
+// The degrees between two struts that meet at a hub.
+fn Dome.opening(self, hub: Size, first: Size, second: Size) -> Length {
+  Length(degrees_between(@away_from(hub, @struts[first]), @away_from(hub, @struts[second])))
+}
+
+fn Dome.away_from(self, hub: Size, strut: Strut) -> Point {
+  @hubs[if strut.from == hub { strut.to } else { strut.from }].place - @hubs[hub].place
 }
 
 // Unlike an arc cosine, this stays accurate near 0 and 180.

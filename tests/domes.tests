@@ -1,6 +1,6 @@
 // Domes with well-known figures, as a program that imports the package sees them.
 
-import polyhedra { BrokenRim, Dome, Radius, RowsOutOfRange }
+import polyhedra { BrokenRim, Dome, Kind, Radius, RowsOutOfRange }
 import /src/checks { is_near }
 import /src/samples { ball, flat }
 
@@ -109,4 +109,63 @@ test "leveling changes no figure of a dome that's level already" {
 
 test "leveling is refused if a panel would fold over" {
   expect ball("gaT").dome(2).level() fails :panel_folds(_)
+}
+
+fn sizes(kinds: [Kind]) -> List<Int> { kinds.map(kind => kind.members.size) }
+
+// Names the parts A, B and C, from the shortest.
+fn letters(kind: Kind) -> List<Text> { kind.struts.map(part => "{Char(u8('A' + part.index))}") }
+
+fn reading(kind: Kind) -> Text {
+  var words = List<Text>()
+  for at, letter in letters(kind) {
+    words.push(letter)
+    if kind.angles().get(at) is some(angle) { words.push(angle.to_fixed(2)) }
+  }
+
+  words.join(" ")
+}
+
+test "a five-ninths dome has six kinds of hubs and two of panels, and more once it's level" {
+  dome = ball("u3I").dome(5)
+  hubs = dome.hub_kinds(2500.0, 0.5)
+  expect sizes(hubs) == [30, 10, 6, 5, 5, 5]
+  expect hubs.map(kind => kind.is_rim_hub()) == [false, false, false, true, true, true]
+
+  panels = dome.panel_kinds(2500.0, 0.5)
+  expect sizes(panels) == [75, 30]
+  expect panels.map(kind => letters(kind).join("")) == ["BCC", "AAB"]
+  expect panels[1].lengths().map(length => length.to_fixed(1)) == ["871.5", "871.5", "1008.9"]
+
+  expect sizes(dome.level().hub_kinds(2500.0, 0.5)) == [20, 6, 5, 5, 5, 5, 5, 5, 5]
+  expect sizes(dome.level().panel_kinds(2500.0, 0.5)) == [45, 30, 5, 5, 5, 5, 5, 5]
+}
+
+test "rim hubs that are mirror images are of different kinds" {
+  dome = ball("u2I").dome(3)
+  hubs = each(dome, dome.level()).hub_kinds(2500.0, 0.5)
+  expect hubs.map(kind => (kind.members.size, kind.struts.size, kind.is_rim_hub()))
+    == [(10, 6, false), (6, 5, false), (5, 4, true), (5, 4, true)]
+  expect hubs[2..].map(reading).sorted()
+    == ["B 55.57 A 55.57 B 60.00 B", "B 60.00 B 55.57 A 55.57 B"]
+}
+
+test "hubs with equal struts differ by their openings, until the tolerance covers those" {
+  dome = flat("tI").dome(3)
+  expect dome.panel_kinds(1000.0, 0.5).map(kind => (kind.members.size, kind.struts.size))
+    == [(10, 6), (6, 5)]
+
+  hubs = dome.hub_kinds(1000.0, 0.5)
+  expect sizes(hubs) == [20, 10, 5, 5]
+  expect hubs[2..].map(reading).sorted() == ["A 108.00 A 120.00 A", "A 120.00 A 108.00 A"]
+  expect sizes(dome.hub_kinds(1000.0, 0.5, angle_tolerance: 15.0)) == [20, 10, 10]
+}
+
+test "kites are of one kind, whichever corner each starts from" {
+  expect sizes(flat("oC").dome(2).panel_kinds(1000.0, 0.5)) == [12]
+}
+
+test "a box's rim hubs have the same struts as its others, but aren't of their kind" {
+  hubs = ball("C").dome(2).hub_kinds(2500.0, 0.5)
+  expect sizes(hubs) == [4, 4] and hubs.count(kind => kind.is_rim_hub()) == 1
 }
