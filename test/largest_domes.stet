@@ -1,0 +1,51 @@
+// Cuts domes from solids of about a million edges, and makes all of their lists.
+
+import polyhedra { Dome, Kind }
+
+data WrongAnswer { text: Text, problem: Text }
+
+fn sizes(kinds: [Kind]) -> List<Int> { kinds.map(kind => kind.members.size) }
+
+fn cut(text: Str, rows: Int, row_count: Int) -> Dome {
+  solid = polyhedra.build(polyhedra.parse(text)).relax(:sphere)
+  if solid.row_count() != row_count { fail WrongAnswer { text, problem: "rows" } }
+  solid.dome(rows)
+}
+
+// Returns the sizes of the kinds of hubs, and of panels.
+fn list_all(text: Str, dome: Dome, tolerance: polyhedra.Tolerance) -> (List<Int>, List<Int>) {
+  start = Clock.monotonic()
+  hubs = sizes(dome.hub_kinds(2500.0, tolerance))
+  panels = sizes(dome.panel_kinds(2500.0, tolerance))
+  struts = dome.parts(2500.0, tolerance).sum(part => part.edges.size)
+  if (hubs.sum(), struts, panels.sum()) != (dome.hubs.size, dome.bends().size, dome.panels.size) {
+    fail WrongAnswer { text, problem: "lists" }
+  }
+
+  Console.print(
+    "{text}: {dome.height(2500.0).to_fixed(1)} high, with {hubs.size} kinds of hubs and {panels.size} of panels, in {Clock.monotonic() - start}"
+  )
+  (hubs, panels)
+}
+
+fn main() {
+  half = cut("u182I", 273, row_count: 546)
+  if (half.hubs.size, half.struts.size, half.panels.size, half.rim.size)
+      != (166_076, 497_315, 331_240, 910) {
+    fail WrongAnswer { text: "u182I", problem: "counts" }
+  }
+
+  _ = list_all("u182I", half.level(), 0.5)
+
+  // With no tolerance, there are about as many kinds as there can be.
+  _ = list_all("nearly all of u182I", cut("u182I", 545, row_count: 546).level(), 0.0)
+
+  cone = cut("Y500000", 1, row_count: 2).level()
+  if list_all("Y500000", cone, 0.5) != ([500_000, 1], [500_000])
+      or cone.hub_kinds(2500.0, 0.5)[1].struts.size != 500_000 {
+    fail WrongAnswer { text: "Y500000", problem: "kinds" }
+  }
+
+  // This has one panel with a third of a million sides.
+  _ = list_all("P333333", cut("P333333", 2, row_count: 3).level(), 0.0)
+}
