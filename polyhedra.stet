@@ -176,5 +176,9 @@ pub fn Solid.row_count(self) -> Size { find_rows(@mesh).size }
 
 // Cuts a dome from this many rows, counted from the top.
 pub fn Solid.dome(self, rows: Int) -> Dome fails RowsOutOfRange | BrokenRim {
+  claim if succeeds { cutting.is_cut_from(result, @mesh) }
+  claim (fails RowsOutOfRange(_)) == (rows <= 0 or rows >= @row_count())
+  claim if fails RowsOutOfRange(refusal) { refusal.row_count == @row_count() }
+
   cutting.cut(@mesh, rows)
 }
