@@ -75,7 +75,12 @@ internal fn Dome.move_hub(edit self, hub: Size, place: Point) { @hubs[hub].place
 
 // Returns the dome with each rim hub moved to the rim's mean height, at the same bearing and the
 // same distance from the center. That can warp panels that aren't triangles.
-pub fn Dome.level(take self) -> Dome fails NotLeveled { leveling.level(self) }
+pub fn Dome.level(take self) -> Dome fails NotLeveled {
+  claim if succeeds { leveling.stands_level(result) }
+  claim if succeeds { leveling.differs_only_at_rim(result, old self) }
+
+  leveling.level(self)
+}
 
 // From the lowest rim hub to the highest hub, if the unit sphere is scaled to this radius.
 pub fn Dome.height(self, radius: Radius = 1.0) -> F64 {

@@ -22,14 +22,67 @@ NotLeveled is Shown {
 // doesn't decide those cases, a gap this small counts as none. It's a fraction of the radius.
 const rounding = 1e-12
 
+// Every rim hub is at one height, every other hub is above it, and no panel is folded over.
+internal spec fn stands_level(dome: Dome) -> Bool {
+  floor = place_of(dome.hubs, dome.rim[0]).z
+  (every index, hub in dome.hubs {
+    if dome.rim.has(index) { hub.place.z == floor } else { hub.place.z > floor }
+  }) and (every panel in dome.panels { faces_outward(dome.hubs, panel) })
+}
+
+// Seen from the center, every side goes counterclockwise around the mean of the panel's corners.
+spec fn faces_outward(hubs: [Hub], panel: Panel) -> Bool {
+  every at in 0..panel.hubs.size { goes_around(hubs, panel, at) }
+}
+
+// This is about the side that ends at position `at` of the panel's hubs.
+spec fn goes_around(hubs: [Hub], panel: Panel, at: Int) -> Bool {
+  size = panel.hubs.size
+  middle = total_of(hubs, panel.hubs) / F64(size)
+  from = place_of(hubs, panel.hubs[if at == 0 { size - 1 } else { at - 1 }]) - middle
+  to = place_of(hubs, panel.hubs[at]) - middle
+  from.cross(to).dot(middle) > 0.0
+}
+
+spec fn total_of(hubs: [Hub], listed: [Size]) -> Point {
+  last = listed.last() else return Point.zero()
+  total_of(hubs, listed[..listed.size - 1]) + place_of(hubs, last)
+}
+
+// A spec needs a value for every number, though a dome only names hubs that exist.
+spec fn place_of(hubs: [Hub], hub: Size) -> Point { hubs.get(hub)?.place else Point.zero() }
+
+// Nothing has changed but the places of the rim's hubs.
+internal spec fn differs_only_at_rim(after: Dome, before: Dome) -> Bool {
+  after.struts == before.struts
+    and after.panels == before.panels
+    and after.rim == before.rim
+    and after.hubs.size == before.hubs.size
+    and every index, hub in after.hubs {
+      hub.corner == before.hubs[index].corner
+        and hub.struts == before.hubs[index].struts
+        and (before.rim.has(index) or identical(hub.place, before.hubs[index].place))
+    }
+}
+
 internal fn level(take dome: Dome) -> Dome {
+  claim if succeeds {
+    stands_level(result) and differs_only_at_rim(result, old dome)
+  }
+
   floor = mean(dome.rim_heights())
   var is_on_rim = List.filled(dome.hubs.size, false)
-  for hub in dome.rim { is_on_rim[hub] = true }
+  rim = copy dome.rim
+  for at, hub in rim {
+    invariant differs_only_at_rim(dome, old dome) and is_on_rim.size == dome.hubs.size
+    invariant every index, is_moved in is_on_rim { is_moved == rim[..at].has(index) }
+    invariant every moved in rim[..at] {
+      moved < dome.hubs.size and dome.hubs[moved].place.z == floor
+    }
 
-  for hub in dome.rim.sorted() {
     place = moved_to(dome.hubs[hub].place, floor) else fail NotLeveled.hub_out_of_reach(hub)
     dome.move_hub(hub, place)
+    is_on_rim[hub] = true
   }
 
   for index, hub in dome.hubs {
@@ -56,6 +109,8 @@ fn mean(heights: [F64]) -> F64 {
 // Returns the point at this height with the same bearing and the same distance from the center, or
 // none if there isn't one. A point on the z axis has no bearing.
 fn moved_to(place: Point, floor: F64) -> Point? {
+  claim if result is some(moved) { moved.z == floor }
+
   before = place.xy().length_squared()
   after = before + (place.z - floor) * (place.z + floor)
   if not (before > 0.0 and after > 0.0) { return none }
@@ -64,14 +119,23 @@ fn moved_to(place: Point, floor: F64) -> Point? {
 
 // This is the rule for a solid's faces, but a side has to pass it by more than rounding.
 fn is_folded(hubs: [Hub], panel: Panel) -> Bool {
-  places = panel.hubs.map(hub => hubs[hub].place)
-  var total = Point.zero()
-  for place in places { total += place }
+  claim result or faces_outward(hubs, panel)
 
-  middle = total / F64(places.size)
-  for at, place in places {
-    from = places[if at == 0 { places.size - 1 } else { at - 1 }] - middle
-    to = place - middle
+  size = panel.hubs.size
+  var total = Point.zero()
+  for at, hub in panel.hubs {
+    invariant identical(total, total_of(hubs, panel.hubs[..at]))
+
+    total += hubs[hub].place
+  }
+
+  middle = total / F64(size)
+  for at, hub in panel.hubs {
+    invariant every done in 0..at { goes_around(hubs, panel, done) }
+
+    from = hubs[panel.hubs[if at == 0 { size - 1 } else { at - 1 }]].place - middle
+    to = hubs[hub].place - middle
+    prove goes_around(hubs, panel, at) == (from.cross(to).dot(middle) > 0.0)
     doubt = rounding * (from.length() + to.length()) * middle.length()
     if not (from.cross(to).dot(middle) > doubt) { return true }
   }

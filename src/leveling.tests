@@ -28,7 +28,7 @@ test "leveling moves just the rim, or is refused for the first reason that appli
     mesh = plainly_leveled(solid.mesh, dome)
     places = dome.hubs.map(hub => mesh.corners[hub.corner])
     floor = places[dome.rim[0]].z
-    stuck = places.find_where(place => not place.is_finite())
+    stuck = dome.rim.first_where(hub => not places[hub].is_finite())
     low = List
       .filled_by(places.size, hub => dome.rim.has(hub) or places[hub].z > floor + 1e-9)
       .find(false)
