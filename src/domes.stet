@@ -101,11 +101,21 @@ fn Dome.rise_above_rim(self, heights: [F64]) -> F64 {
 }
 
 pub fn Dome.strut_lengths(self, radius: Radius = 1.0) -> List<Length> {
+  claim result.size == @struts.size
+  claim every at, strut in @struts {
+    result[at] == (@hubs[strut.to].place - @hubs[strut.from].place).length() * radius
+  }
+
   @struts.map(strut => Length((@hubs[strut.to].place - @hubs[strut.from].place).length() * radius))
 }
 
 // Lists the dome's own struts to cut, as a solid's `parts` does.
 pub fn Dome.parts(self, radius: Radius = 1.0, tolerance: Tolerance = 1e-6) -> List<Part> {
+  claim every strut in 0..@struts.size { parts.times_listed(result, strut) == 1 }
+  claim every part in result { parts.is_sound(part, @strut_lengths(radius), tolerance) }
+  claim every part in result { parts.is_tight(part, @strut_lengths(radius)) }
+  claim parts.are_apart(result, tolerance)
+
   parts.group(@strut_lengths(radius), tolerance)
 }
 
@@ -132,6 +142,12 @@ pub fn Dome.hub_kinds(
   tolerance: Tolerance = 1e-6,
   angle_tolerance: Tolerance = 0.1,
 ) -> List<Kind> {
+  claim every hub in 0..@hubs.size { kinds.times_listed(result, hub) == 1 }
+  claim every kind in result { kinds.is_sound(kind, @hub_figures(radius)) }
+  claim every kind in result {
+    kinds.is_within(kind, @parts(radius, tolerance), angle_tolerance)
+  }
+
   kinds.sort(@hub_figures(radius), @parts(radius, tolerance), angle_tolerance)
 }
 
@@ -143,6 +159,12 @@ pub fn Dome.panel_kinds(
   tolerance: Tolerance = 1e-6,
   angle_tolerance: Tolerance = 0.1,
 ) -> List<Kind> {
+  claim every panel in 0..@panels.size { kinds.times_listed(result, panel) == 1 }
+  claim every kind in result { kinds.is_sound(kind, @panel_figures(radius)) }
+  claim every kind in result {
+    kinds.is_within(kind, @parts(radius, tolerance), angle_tolerance)
+  }
+
   kinds.sort(@panel_figures(radius), @parts(radius, tolerance), angle_tolerance)
 }
 

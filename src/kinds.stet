@@ -29,31 +29,113 @@ pub fn Kind.angles(self) -> List<F64> { @openings.map(group => group.middle()) }
 // A figure with each length and opening replaced by the index of its group.
 data Reading { struts: List<Size>, openings: List<Size> }
 
+internal spec fn times_listed(kinds: [Kind], member: Int) -> Int {
+  kinds.sum(kind => kind.members.count(listed => listed == member))
+}
+
+// From some starting strut, each member's lengths and openings lie in the kind's groups.
+internal spec fn is_sound(kind: Kind, figures: [Figure]) -> Bool {
+  every member in kind.members {
+    member < figures.size
+      and any start: Size { fits(figures[member], kind.struts, kind.openings, start) }
+  }
+}
+
+spec fn fits(figure: Figure, struts: [Group], openings: [Group], start: Int) -> Bool {
+  (start == 0 or figure.lengths.size == figure.openings.size)
+    and lie_in(figure.lengths, struts, start)
+    and lie_in(figure.openings, openings, start)
+}
+
+spec fn lie_in(values: [Length], groups: [Group], start: Int) -> Bool {
+  values.size == groups.size and every at, group in groups {
+    values.get(if start + at < values.size { start + at } else { start + at - values.size })
+        is some(value)
+      and group.least <= value <= group.most
+  }
+}
+
+// Each of the kind's struts is one of these parts, and each group of openings spans no more than
+// the tolerance.
+internal spec fn is_within(kind: Kind, strut_parts: [Part], angle_tolerance: F64) -> Bool {
+  (every strut in kind.struts {
+    strut_parts.get(strut.index) is some(part)
+      and strut.least == part.shortest
+      and strut.most == part.longest
+  }) and (every opening in kind.openings { opening.most - opening.least <= angle_tolerance })
+}
+
 // Kinds with more members come first, and then those with the lowest-numbered member.
 internal fn sort(figures: [Figure], strut_parts: [Part], angle_tolerance: Tolerance) -> List<Kind> {
+  claim every member in 0..figures.size { times_listed(result, member) == 1 }
+  claim every kind in result { is_sound(kind, figures) }
+  claim every kind in result { is_within(kind, strut_parts, angle_tolerance) }
+
   strut_groups = groups_of(strut_parts)
   opening_groups =
     groups_of(parts.group(figures.flat_map(figure => figure.openings), angle_tolerance))
+  prove every group in opening_groups { group.most - group.least <= angle_tolerance }
 
-  var members_by_reading = Map<Reading, List<Size>>()
-  for member, figure in figures {
-    reading = Reading {
-      struts: figure.lengths.map(length => find_group(strut_groups, length)),
-      openings: figure.openings.map(opening => find_group(opening_groups, opening)),
+  readings = figures.map(figure => read_figure(figure, strut_groups, opening_groups))
+  var kinds = List<Kind>()
+  batches = gather(readings)
+  for at, batch in batches {
+    invariant every member in 0..figures.size {
+      times_listed(kinds, member)
+        == batches[..at].sum(done => done.members.count(listed => listed == member))
     }
 
-    members_by_reading.get_or_insert(reading.from_usual_start(), []).push(member)
+    invariant every kind in kinds { is_sound(kind, figures) }
+    invariant every kind in kinds { is_within(kind, strut_parts, angle_tolerance) }
+
+    kind = Kind {
+      members: batch.members,
+      struts: look_up(strut_groups, batch.reading.struts),
+      openings: look_up(opening_groups, batch.reading.openings),
+    }
+
+    prove every member in batch.members {
+      describes(batch.reading, figures[member], strut_groups, opening_groups)
+    }
+
+    prove is_sound(kind, figures)
+    prove is_within(kind, strut_parts, angle_tolerance)
+    kinds.push(kind)
+  }
+
+  kinds
+}
+
+data Batch { reading: Reading, members: List<Size> }
+
+// Gathers the positions of equal readings.
+fn gather(readings: [Reading]) -> List<Batch> {
+  claim every member in 0..readings.size {
+    result.sum(batch => batch.members.count(listed => listed == member)) == 1
+  }
+
+  claim every batch in result {
+    every member in batch.members { member < readings.size and readings[member] == batch.reading }
+  }
+
+  var members_by_reading = Map<Reading, List<Size>>()
+  for member, reading in readings {
+    invariant every other in 0..readings.size {
+      members_by_reading.values().sum(members => members.count(listed => listed == other))
+        == Int(other < member)
+    }
+
+    invariant every key, members in members_by_reading {
+      every listed in members { listed < member and readings[listed] == key }
+    }
+
+    members_by_reading.get_or_insert(reading, []).push(member)
   }
 
   // The map is in order of first members, and the sort is stable.
-  var kinds = members_by_reading.map((reading, members) => Kind {
-    members,
-    struts: reading.struts.map(index => strut_groups[index]),
-    openings: reading.openings.map(index => opening_groups[index]),
-  })
-
-  kinds.sort_by_int(kind => -kind.members.size)
-  kinds
+  var batches = members_by_reading.map((reading, members) => Batch { reading, members })
+  batches.sort_by_int(batch => -batch.members.size)
+  batches
 }
 
 fn groups_of(all: [Part]) -> List<Group> {
@@ -73,12 +155,60 @@ fn find_group(groups: [Group], value: F64) -> Size {
   index
 }
 
-// Turns a closed reading so that it comes out the same from whichever strut it was read. Comparing
-// the struts on both sides of an opening first makes a triangle read A, A, B and not A, B, A.
-fn Reading.from_usual_start(take self) -> Reading {
-  size = @struts.size
-  if @openings.size < size { return self }
-  start =
-    least_start(List.filled_by(size, at => (@struts[at], @struts[(at + 1) % size], @openings[at])))
-  Reading { struts: starting_at(@struts, start), openings: starting_at(@openings, start) }
+fn look_up(groups: [Group], indexes: [Size]) -> List<Group> {
+  claim identical(result, looked_up(groups, indexes))
+  claim every group in result {
+    any other in groups { identical(group, other) }
+  }
+
+  indexes.map(index => groups[index])
+}
+
+spec fn looked_up(groups: [Group], indexes: [Size]) -> [Group] {
+  indexes.map(index => groups.get(index) else Group { index, least: 1.0, most: 0.0 })
+}
+
+spec fn describes(
+  reading: Reading,
+  figure: Figure,
+  strut_groups: [Group],
+  opening_groups: [Group],
+) -> Bool {
+  any start: Size {
+    fits(
+      figure,
+      looked_up(strut_groups, reading.struts),
+      looked_up(opening_groups, reading.openings),
+      start,
+    )
+  }
+}
+
+fn read_figure(figure: Figure, strut_groups: [Group], opening_groups: [Group]) -> Reading {
+  claim describes(result, figure, strut_groups, opening_groups)
+
+  struts = figure.lengths.map(length => find_group(strut_groups, length))
+  openings = figure.openings.map(opening => find_group(opening_groups, opening))
+  start = usual_start(struts, openings)
+  reading = Reading { struts: starting_at(struts, start), openings: starting_at(openings, start) }
+  prove lie_in(figure.lengths, looked_up(strut_groups, reading.struts), start)
+  prove lie_in(figure.openings, looked_up(opening_groups, reading.openings), start)
+  prove fits(
+    figure,
+    looked_up(strut_groups, reading.struts),
+    looked_up(opening_groups, reading.openings),
+    start,
+  )
+  reading
+}
+
+// Returns where to start so that a figure reads the same from whichever strut it was measured.
+// Comparing the struts on both sides of an opening first makes a triangle read A, A, B, not A, B,
+// A.
+fn usual_start(struts: [Size], openings: [Size]) -> Size {
+  claim result == 0 or struts.size == openings.size
+
+  size = struts.size
+  if openings.size != size { return 0 }
+  least_start(List.filled_by(size, at => (struts[at], struts[(at + 1) % size], openings[at])))
 }
