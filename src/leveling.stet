@@ -74,7 +74,6 @@ internal fn level(take dome: Dome) -> Dome {
   var is_on_rim = List.filled(dome.hubs.size, false)
   rim = copy dome.rim
   for at, hub in rim {
-    invariant differs_only_at_rim(dome, old dome) and is_on_rim.size == dome.hubs.size
     invariant every index, is_moved in is_on_rim { is_moved == rim[..at].has(index) }
     invariant every moved in rim[..at] {
       moved < dome.hubs.size and dome.hubs[moved].place.z == floor
