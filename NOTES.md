@@ -14,7 +14,8 @@
    for its size.
 5. If I'm told that a shape is relaxed, it really is within my tolerance.
 6. Every face can be traced, one step at a time, to the part of the seed that it grew from.
-7. Every strut is on the parts list exactly once, among struts whose lengths are within my tolerance.
+7. Every strut is on the parts list exactly once, among struts whose lengths are within my
+   tolerance.
 8. A combined step gives me exactly the solid that its spelling does, and never its mirror image.
 9. No solid that I'm given has a face folded over its neighbors, even before I relax it.
 10. My dome is one piece with one rim. Each rim strut borders one panel, every other strut borders
@@ -47,32 +48,23 @@
   sphere.
 - In an ancestry, a part comes from the one that it replaces, or else from the edge or the face that
   it was drawn on. A combined step, such as `e`, counts as one stage.
-- Seeds stand along the z axis, and the icosahedron, the octahedron and pyramids have a corner on top.
-  Relaxing keeps a solid turned as it was.
+- Seeds stand along the z axis, and the icosahedron, the octahedron and pyramids have a corner on
+  top. Relaxing keeps a solid turned as it was.
 - The tolerance of `relax` only decides whether it succeeds. A loose one gives the same shape in the
   same time.
 - The same recipe and calls always give the same solid.
 
 ### Domes
-- Row 1 is the face on top, on the z axis, or the faces around the corner that's there, even if a
-  dent leaves other corners higher. Each later row is the remaining faces that share a corner with
-  the row before.
-- A cut is refused if it takes no rows or leaves none, or if its rim isn't a single loop that passes
-  no hub twice.
+- Row 1 is on the z axis, even if a dent leaves other corners higher.
 - Hubs, struts and panels are numbered from 0, in the order of the solid's corners, edges and faces.
-  The rim starts at its lowest-numbered hub, and goes counterclockwise from above.
-- Leveling moves each rim hub to the rim's mean height, at the same bearing and distance from the
-  center. It's refused if a rim hub can't get there, another hub wouldn't be above the floor, or a
-  panel would fold over. The refusal gives the first of those that applies, and a hub or panel
-  that it applies to.
+  The rim starts at its lowest-numbered hub.
+- If leveling could be refused for several reasons, a hub that can't reach the floor comes first,
+  then one that's too low, and then a fold.
 - A panel is folded over by the same rule as a face: seen from the center, one of its sides fails to
   go counterclockwise around the mean of its corners. So is one whose rim strut crosses another.
-- A hub that would be exactly on the floor, or a panel exactly on the point of folding, is refused
-  too. So that rounding doesn't decide those, a gap of up to 1e-12 of the radius counts as none.
+- Leveling is refused if another hub would be exactly on the floor, or a panel exactly on the point
+  of folding. So that rounding doesn't decide, a gap of up to 1e-12 of the radius counts as none.
 - A bend is negative where a strut rises outward, as it does from a hub in a dent.
-- All of a dome's openings are grouped together, as lengths are, within 0.1° by default.
-- Two hubs or panels are of one kind exactly when they read the same, counterclockwise from outside,
-  from some starting strut. A rim hub is read from one rim strut to the other, and matches only rim
-  hubs. Kinds with more members come first, then those with the lowest-numbered member.
-- Any other kind's reading starts where it sorts first, by each strut's part, the next strut's part
-  and the opening between them. A member's own list of struts may start elsewhere.
+- The reading of a panel, or of a hub that isn't on the rim, starts where it sorts first: by each
+  strut's part, the next strut's part and the opening between them. A member's own list of struts
+  may start elsewhere.
