@@ -1,10 +1,13 @@
 # Notes
 
 ## Open questions about the spec
-- **Does a leveled rim that crosses itself count as a fold?** The rule for a solid's faces looks at
-  one face at a time. When four rows of `ptC` on a sphere are leveled, each panel passes it, but rim
-  struts cut through each other on the floor, and panels lie over their neighbors. Nobody could
-  build that, so it's refused as a fold. About one cut in a thousand does this.
+- **What if allowing for hubs spreads a part wider than the tolerance?** Struts of one length can
+  have different bends, and so lose different amounts. In two rows of a rough `tY8`, with a radius of
+  2500, a tolerance of 0.5 and a hub radius of 40, one part's struts end up 14 apart. Cutting those
+  alike would break rules 7 and 12, and splitting the part would make a kind's reading name the wrong
+  one. So that parts list is refused, and the struts' own lengths are still given. At those sizes it
+  happens to about a quarter of rough domes and one flat-faced dome in a thousand, and wasn't seen on
+  a sphere. With a tolerance of zero, rounding is enough to cause it.
 
 ## Rules that must always hold
 1. Every edge borders exactly two faces, so my solid has no holes and no fins.
@@ -24,6 +27,9 @@
     over.
 12. Every hub, strut and panel of my dome is on its list exactly once, among others whose lengths
     and openings are within my tolerances.
+13. With no hub radius, or one of zero, every answer is measured between the hubs' centers, and none
+    is refused for its hubs.
+14. When I allow for hubs, I'm never given a strut whose length is zero or less.
 
 ## Other rules
 - A "twist" is one of four steps, under their usual names: gyro, snub, propeller and whirl.
@@ -61,10 +67,18 @@
 - If leveling could be refused for several reasons, a hub that can't reach the floor comes first,
   then one that's too low, and then a fold.
 - A panel is folded over by the same rule as a face: seen from the center, one of its sides fails to
-  go counterclockwise around the mean of its corners. So is one whose rim strut crosses another.
+  go counterclockwise around the mean of its corners. So is one whose rim strut crosses another, so
+  a leveled rim that crosses itself is refused as a fold.
 - Leveling is refused if another hub would be exactly on the floor, or a panel exactly on the point
   of folding. So that rounding doesn't decide, a gap of up to 1e-12 of the radius counts as none.
 - A bend is negative where a strut rises outward, as it does from a hub in a dent.
 - The reading of a panel, or of a hub that isn't on the rim, starts where it sorts first: by each
   strut's part, the next strut's part and the opening between them. A member's own list of struts
   may start elsewhere.
+- Allowing for hubs takes the hub radius, divided by the cosine of the bend, off each end of a strut.
+  It only changes the parts list and the struts' own lengths, and each part keeps its struts and its
+  position.
+- A strut with nothing left is refused, and the lowest-numbered one is named. So that rounding doesn't
+  decide, up to 1e-12 of the radius counts as nothing.
+- If a parts list could be refused for both reasons, a strut with nothing left comes before a part
+  that's too wide. Of several such parts, the first is named.
