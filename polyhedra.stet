@@ -18,6 +18,7 @@ import ./src/recipes
 import ./src/relaxing
 import ./src/rows { find_rows }
 import ./src/seeds
+import ./src/shortening
 import ./src/subdivide
 
 pub type Point = mesh.Point
@@ -34,6 +35,7 @@ pub type Recipe = recipes.Recipe
 pub type Goal = goals.Goal
 pub type Tolerance = relaxing.Tolerance
 pub type Radius = parts.Radius
+pub type HubRadius = shortening.HubRadius
 pub type Length = parts.Length
 pub type Part = parts.Part
 pub type Dome = domes.Dome
@@ -51,6 +53,7 @@ pub type NotRelaxed = relaxing.NotRelaxed
 pub type RowsOutOfRange = cutting.RowsOutOfRange
 pub type BrokenRim = cutting.BrokenRim
 pub type NotLeveled = leveling.NotLeveled
+pub type NothingLeft = shortening.NothingLeft
 
 // Reads a recipe in Conway's notation, such as "tI" or "du3A3". Its steps go from right to left.
 pub fn parse(text: Str) -> Recipe fails BadNotation { notation.parse(text) }

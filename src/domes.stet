@@ -5,6 +5,7 @@ import ./leveling { NotLeveled }
 import ./mesh { Point }
 import ./parts { Length, Part, Radius }
 import ./relaxing { Tolerance }
+import ./shortening { HubRadius, NothingLeft }
 
 // `corner` is its number in the solid's mesh. Its struts go counterclockwise, seen from outside,
 // and those of a rim hub go from one rim strut to the other.
@@ -100,7 +101,27 @@ fn Dome.rise_above_rim(self, heights: [F64]) -> F64 {
   highest - lowest
 }
 
-pub fn Dome.strut_lengths(self, radius: Radius = 1.0) -> List<Length> {
+// Returns each strut's own length, between the walls of hubs of this radius.
+pub fn Dome.strut_lengths(self, radius: Radius = 1.0, hub_radius: HubRadius = 0.0) -> List<Length>
+    fails NothingLeft {
+  claim if succeeds { result.size == @struts.size }
+  claim if hub_radius == 0.0 {
+    succeeds and every at, strut in @struts {
+      result[at] == (@hubs[strut.to].place - @hubs[strut.from].place).length() * radius
+    }
+  }
+
+  claim if succeeds and hub_radius > 0.0 {
+    every length in result { length > 0.0 }
+  }
+
+  lengths = @center_lengths(radius)
+  if hub_radius == 0.0 { return lengths }
+  shortening.shorten(lengths, @bends(), radius, hub_radius)
+}
+
+// From the center of one hub to the center of the next.
+fn Dome.center_lengths(self, radius: Radius) -> List<Length> {
   claim result.size == @struts.size
   claim every at, strut in @struts {
     result[at] == (@hubs[strut.to].place - @hubs[strut.from].place).length() * radius
@@ -112,11 +133,11 @@ pub fn Dome.strut_lengths(self, radius: Radius = 1.0) -> List<Length> {
 // Lists the dome's own struts to cut, as a solid's `parts` does.
 pub fn Dome.parts(self, radius: Radius = 1.0, tolerance: Tolerance = 1e-6) -> List<Part> {
   claim every strut in 0..@struts.size { parts.times_listed(result, strut) == 1 }
-  claim every part in result { parts.is_sound(part, @strut_lengths(radius), tolerance) }
-  claim every part in result { parts.is_tight(part, @strut_lengths(radius)) }
+  claim every part in result { parts.is_sound(part, @center_lengths(radius), tolerance) }
+  claim every part in result { parts.is_tight(part, @center_lengths(radius)) }
   claim parts.are_apart(result, tolerance)
 
-  parts.group(@strut_lengths(radius), tolerance)
+  parts.group(@center_lengths(radius), tolerance)
 }
 
 // At each end of a strut, the degrees by which it dips inward from the plane that's square to the
@@ -169,7 +190,7 @@ pub fn Dome.panel_kinds(
 }
 
 fn Dome.hub_figures(self, radius: Radius) -> List<Figure> {
-  lengths = @strut_lengths(radius)
+  lengths = @center_lengths(radius)
   List.filled_by(@hubs.size, hub => {
     struts = @hubs[hub].struts
     openings = if @struts[struts[0]].is_on_rim() { struts.size - 1 } else { struts.size }
@@ -184,7 +205,7 @@ fn Dome.hub_figures(self, radius: Radius) -> List<Figure> {
 }
 
 fn Dome.panel_figures(self, radius: Radius) -> List<Figure> {
-  lengths = @strut_lengths(radius)
+  lengths = @center_lengths(radius)
   @panels.map(panel => Figure {
     lengths: panel.struts.map(strut => lengths[strut]),
     openings: List.filled_by(panel.struts.size, at => {

@@ -20,7 +20,7 @@ NotLeveled is Shown {
 
 // Symmetry can put a hub exactly on the floor, or two rim hubs in one place. So that rounding
 // doesn't decide those cases, a gap this small counts as none. It's a fraction of the radius.
-const rounding = 1e-12
+internal const rounding = 1e-12
 
 // Every rim hub is at one height, every other hub is above it, and no panel is folded over.
 internal spec fn stands_level(dome: Dome) -> Bool {

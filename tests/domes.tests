@@ -1,6 +1,6 @@
 // Domes with well-known figures, as a program that imports the package sees them.
 
-import polyhedra { BrokenRim, Dome, Kind, Radius, RowsOutOfRange }
+import polyhedra { BrokenRim, Dome, HubRadius, Kind, NothingLeft, Radius, RowsOutOfRange }
 import /src/checks { is_near }
 import /src/samples { ball, flat }
 
@@ -169,3 +169,42 @@ test "a box's rim hubs have the same struts as its others, but aren't of their k
   hubs = ball("C").dome(2).hub_kinds(2500.0, 0.5)
   expect sizes(hubs) == [4, 4] and hubs.count(kind => kind.is_rim_hub()) == 1
 }
+
+test "each end of a strut loses the hub radius over the cosine of its bend" {
+  box = ball("C").dome(2)
+  expect box.strut_lengths(2500.0).map(length => length.to_fixed(1)) == List.filled(12, "2886.8")
+  expect box.strut_lengths(2500.0, hub_radius: 100.0).map(length => length.to_fixed(1))
+    == List.filled(12, "2641.8")
+}
+
+test "a strut whose bends differ loses more at one end" {
+  dome = flat("oC").dome(2)
+  (before, after) = (dome.strut_lengths(1000.0), dome.strut_lengths(1000.0, hub_radius: 30.0))
+  for strut in dome.parts(1000.0, 0.5)[0].edges {
+    expect is_near(before[strut] - after[strut], 30.76 + 32.47, 0.01)
+  }
+}
+
+test "hubs that leave nothing of a strut are refused, with the lowest-numbered such strut" {
+  dome = ball("u3I").dome(5)
+  first = dome.parts(2500.0, 0.5)[0].edges.min() else panic("a part has struts")
+  expect dome.strut_lengths(2500.0, hub_radius: 429.0).all(length => length > 0.0)
+  expect dome.strut_lengths(2500.0, hub_radius: 430.0) fails NothingLeft { strut }
+    and strut == first
+  expect dome.strut_lengths(2500.0, hub_radius: each(2500.0, F64.max_value())) fails NothingLeft {
+    strut: 0,
+  }
+}
+
+test "hubs that just touch leave nothing, however the lengths are rounded" {
+  dome = ball("O").dome(1)
+  radius = Radius(each(1e-100, 1.0, 700.0, 2500.0, 1e100))
+  expect dome.strut_lengths(radius, HubRadius(radius / 2.0)) fails NothingLeft { strut: 0 }
+  expect dome.strut_lengths(radius, HubRadius(radius * 0.499_999_999_99)).size == 8
+}
+
+test "a hub radius is finite and not negative" {
+  expect HubRadius.of(each(-1e-9, F64.infinity(), 0.0 / 0.0)) is none
+}
+
+expect "{NothingLeft { strut: 7 }}" == "the hubs would leave nothing of strut 7"

@@ -1,0 +1,44 @@
+import ./checks { is_near }
+import ./domes { Dome }
+import ./mesh { Point }
+import ./samples { ball, domes_of, each_solid }
+
+// The share of the way to the next hub at which a strut leaves this hub's pipe. It uses no angles.
+fn share_in_pipe(hub: Point, next: Point, hub_radius: F64) -> F64 {
+  axis = hub.normalize_or_zero()
+  hub_radius / (next - axis * next.dot(axis)).length()
+}
+
+fn modeled_lengths(dome: Dome, radius: F64, hub_radius: F64) -> List<F64> {
+  dome.struts.map(strut => {
+    (from, to) = (dome.hubs[strut.from].place * radius, dome.hubs[strut.to].place * radius)
+    share = 1.0 - share_in_pipe(from, to, hub_radius) - share_in_pipe(to, from, hub_radius)
+    (to - from).length() * share
+  })
+}
+
+test "a strut runs from one pipe's wall to the other's, as in the model" {
+  hub_radius = HubRadius(each(40.0, 333.0))
+  for cut in domes_of(each_solid()) {
+    for dome in [cut, cut.level() catch _ { cut }] {
+      modeled = modeled_lengths(dome, 2500.0, hub_radius)
+      lengths = dome.strut_lengths(2500.0, hub_radius) catch NothingLeft(refusal) {
+        expect modeled.find_where(length => length <= 0.0) == refusal.strut
+        continue
+      }
+
+      expect lengths.size == modeled.size
+      for at, length in lengths { expect length > 0.0 and is_near(length, modeled[at]) }
+    }
+  }
+}
+
+test "a strut that runs straight along a pipe never leaves it" {
+  bends = [Bends { from: 0.0, to: 0.0 }, Bends { from: each(90.0, -90.0), to: 0.0 }]
+  expect shorten([1.0, 1.0], bends, 1.0, 1e-6) fails NothingLeft { strut: 1 }
+}
+
+test "with a hub radius of zero, even a strut that rounds to nothing is given as before" {
+  dome = ball("u3I").dome(5)
+  expect dome.strut_lengths(5e-324, hub_radius: each(0.0, -0.0)) == List.filled(165, Length(0.0))
+}
