@@ -54,6 +54,7 @@ pub type RowsOutOfRange = cutting.RowsOutOfRange
 pub type BrokenRim = cutting.BrokenRim
 pub type NotLeveled = leveling.NotLeveled
 pub type NothingLeft = shortening.NothingLeft
+pub type PartTooWide = shortening.PartTooWide
 
 // Reads a recipe in Conway's notation, such as "tI" or "du3A3". Its steps go from right to left.
 pub fn parse(text: Str) -> Recipe fails BadNotation { notation.parse(text) }

@@ -5,7 +5,7 @@ import ./leveling { NotLeveled }
 import ./mesh { Point }
 import ./parts { Length, Part, Radius }
 import ./relaxing { Tolerance }
-import ./shortening { HubRadius, NothingLeft }
+import ./shortening { HubRadius, NothingLeft, PartTooWide }
 
 // `corner` is its number in the solid's mesh. Its struts go counterclockwise, seen from outside,
 // and those of a rim hub go from one rim strut to the other.
@@ -130,8 +130,24 @@ fn Dome.center_lengths(self, radius: Radius) -> List<Length> {
   @struts.map(strut => Length((@hubs[strut.to].place - @hubs[strut.from].place).length() * radius))
 }
 
-// Lists the dome's own struts to cut, as a solid's `parts` does.
-pub fn Dome.parts(self, radius: Radius = 1.0, tolerance: Tolerance = 1e-6) -> List<Part> {
+// Lists the dome's own struts to cut, as a solid's `parts` does. A hub radius shortens the struts,
+// but doesn't regroup or reorder them, so a kind's reading still names the right part.
+pub fn Dome.parts(
+  self,
+  radius: Radius = 1.0,
+  tolerance: Tolerance = 1e-6,
+  hub_radius: HubRadius = 0.0,
+) -> List<Part> fails NothingLeft | PartTooWide {
+  claim if hub_radius == 0.0 {
+    succeeds and identical(result, @center_parts(radius, tolerance))
+  }
+
+  centered = @center_parts(radius, tolerance)
+  if hub_radius == 0.0 { return centered }
+  shortening.remeasure(centered, @strut_lengths(radius, hub_radius), tolerance)
+}
+
+fn Dome.center_parts(self, radius: Radius, tolerance: Tolerance) -> List<Part> {
   claim every strut in 0..@struts.size { parts.times_listed(result, strut) == 1 }
   claim every part in result { parts.is_sound(part, @center_lengths(radius), tolerance) }
   claim every part in result { parts.is_tight(part, @center_lengths(radius)) }
@@ -155,8 +171,8 @@ pub fn Dome.bends(self) -> List<Bends> {
   })
 }
 
-// Lists the kinds of hubs. Their struts are grouped as `parts` groups them, and their openings
-// within `angle_tolerance` degrees.
+// Lists the kinds of hubs. Their struts are measured between the hubs' centers and grouped as
+// `parts` groups them, and their openings within `angle_tolerance` degrees.
 pub fn Dome.hub_kinds(
   self,
   radius: Radius = 1.0,
@@ -166,10 +182,10 @@ pub fn Dome.hub_kinds(
   claim every hub in 0..@hubs.size { kinds.times_listed(result, hub) == 1 }
   claim every kind in result { kinds.is_sound(kind, @hub_figures(radius)) }
   claim every kind in result {
-    kinds.is_within(kind, @parts(radius, tolerance), angle_tolerance)
+    kinds.is_within(kind, @center_parts(radius, tolerance), angle_tolerance)
   }
 
-  kinds.sort(@hub_figures(radius), @parts(radius, tolerance), angle_tolerance)
+  kinds.sort(@hub_figures(radius), @center_parts(radius, tolerance), angle_tolerance)
 }
 
 // Lists the kinds of panels. Each opening is both a hub's and a panel's, so the groups are the
@@ -183,10 +199,10 @@ pub fn Dome.panel_kinds(
   claim every panel in 0..@panels.size { kinds.times_listed(result, panel) == 1 }
   claim every kind in result { kinds.is_sound(kind, @panel_figures(radius)) }
   claim every kind in result {
-    kinds.is_within(kind, @parts(radius, tolerance), angle_tolerance)
+    kinds.is_within(kind, @center_parts(radius, tolerance), angle_tolerance)
   }
 
-  kinds.sort(@panel_figures(radius), @parts(radius, tolerance), angle_tolerance)
+  kinds.sort(@panel_figures(radius), @center_parts(radius, tolerance), angle_tolerance)
 }
 
 fn Dome.hub_figures(self, radius: Radius) -> List<Figure> {

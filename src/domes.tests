@@ -28,12 +28,14 @@ test "in a dent, the top isn't the highest hub, and struts rise from it" {
   }
 }
 
-test "by default, a dome is measured at radius 1, and a part spans a millionth" {
+test "by default, a dome is measured at radius 1 with no hubs, and a part spans a millionth" {
   dome = ball("u40I").dome(60)
   uneven = ball("u3I").dome(5)
   expect dome.height() == dome.height(radius: 1.0)
   expect uneven.out_of_level() == uneven.out_of_level(radius: 1.0)
   expect dome.strut_lengths() == dome.strut_lengths(radius: 1.0)
   expect dome.parts() == dome.parts(radius: 1.0, tolerance: 1e-6)
+  expect dome.strut_lengths() == dome.strut_lengths(hub_radius: 0.0)
+  expect dome.parts() == dome.parts(hub_radius: 0.0)
   expect dome.parts() != dome.parts(radius: 1.0, tolerance: each(0.5e-6, 2e-6))
 }

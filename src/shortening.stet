@@ -3,7 +3,8 @@
 
 import ./domes { Bends }
 import ./leveling { rounding }
-import ./parts { Length, Radius }
+import ./parts { Length, Part, Radius }
+import ./relaxing { Tolerance }
 
 // In the same units as the dome's radius.
 pub type HubRadius = F64 where it >= 0.0 and it.is_finite()
@@ -13,6 +14,16 @@ pub data NothingLeft { strut: Size }
 
 NothingLeft is Shown {
   fn text(self) -> Text { "the hubs would leave nothing of strut {@strut}" }
+}
+
+// The shortened struts of the part at this position would differ by `spread`, which is more than
+// the tolerance.
+pub data PartTooWide { part: Size, spread: F64, tolerance: Tolerance }
+
+PartTooWide is Shown {
+  fn text(self) -> Text {
+    "the hubs would leave the struts of part {@part} up to {@spread} apart, and the tolerance is {@tolerance}"
+  }
 }
 
 // Symmetry can make two hubs just touch, so a strut has to be longer than rounding could make it.
@@ -33,3 +44,19 @@ internal fn shorten(
 }
 
 fn loss(bend: F64, hub_radius: HubRadius) -> F64 { hub_radius / bend.to_radians().cos() }
+
+// Gives each part the limits of its struts' new lengths. Struts with different bends lose different
+// amounts, and if that takes them past the tolerance, no one length to cut would do for them all.
+internal fn remeasure(centered: [Part], lengths: [Length], tolerance: Tolerance) -> List<Part> {
+  var remeasured = List<Part>()
+  for at, part in centered {
+    own = part.edges.map(strut => lengths[strut])
+    shortest = own.min() else panic("every part has struts")
+    longest = own.max() else panic("every part has struts")
+    spread = longest - shortest
+    if not (spread <= tolerance) { fail PartTooWide { part: at, spread, tolerance } }
+    remeasured.push(Part { shortest, longest, edges: part.edges })
+  }
+
+  remeasured
+}

@@ -42,3 +42,49 @@ test "with a hub radius of zero, even a strut that rounds to nothing is given as
   dome = ball("u3I").dome(5)
   expect dome.strut_lengths(5e-324, hub_radius: each(0.0, -0.0)) == List.filled(165, Length(0.0))
 }
+
+fn spread_of(part: Part, lengths: [F64]) -> F64 {
+  own = part.edges.map(strut => lengths[strut]).sorted_by(length => length)
+  own[own.size - 1] - own[0]
+}
+
+test "the parts keep their struts and their order, and have the model's lengths" {
+  (tolerance, hub_radius) = each((0.5, 40.0), (123.4, 333.0))
+  for cut in domes_of(each_solid()) {
+    dome = cut.level() catch _ { cut }
+    centered = dome.parts(2500.0, tolerance)
+    modeled = modeled_lengths(dome, 2500.0, hub_radius)
+    gone = modeled.find_where(length => length <= 0.0)
+    too_wide = centered.find_where(part => spread_of(part, modeled) > tolerance)
+    cuts = dome.parts(2500.0, tolerance, hub_radius) catch e {
+      match e {
+        NothingLeft(refusal) => expect gone == refusal.strut
+        PartTooWide(refusal) => expect gone is none and too_wide == refusal.part
+      }
+
+      continue
+    }
+
+    expect gone is none and too_wide is none
+    expect cuts.map(part => part.edges) == centered.map(part => part.edges)
+    for part in cuts {
+      own = part.edges.map(strut => modeled[strut]).sorted_by(length => length)
+      expect is_near(part.shortest, own[0]) and is_near(part.longest, own[own.size - 1])
+      expect is_near(part.length(), (own[0] + own[own.size - 1]) / 2.0)
+    }
+  }
+}
+
+test "shortening may reverse a part's struts or two parts, and may use all of the tolerance" {
+  centered = parts.group([10.0, 10.25, 10.5, 12.0], 1.0)
+  expect remeasure(centered, [8.5, 9.0, 8.0, 7.0], 1.0) == [
+    Part { shortest: 8.0, longest: 9.0, edges: [0, 1, 2] },
+    Part { shortest: 7.0, longest: 7.0, edges: [3] },
+  ]
+
+  expect remeasure(centered, [8.5, 9.25, 8.0, 7.0], 1.0) fails PartTooWide {
+    part: 0,
+    spread,
+    tolerance,
+  } and (spread, tolerance) == (1.25, 1.0)
+}

@@ -1,6 +1,8 @@
 // Domes with well-known figures, as a program that imports the package sees them.
 
-import polyhedra { BrokenRim, Dome, HubRadius, Kind, NothingLeft, Radius, RowsOutOfRange }
+import polyhedra {
+  BrokenRim, Dome, HubRadius, Kind, NothingLeft, PartTooWide, Radius, RowsOutOfRange,
+}
 import /src/checks { is_near }
 import /src/samples { ball, flat }
 
@@ -59,8 +61,10 @@ test "a dome is measured from its lowest rim hub" {
   expect stance(ball("C").dome(1)) == "0.0 high, 0.0 out of level"
 }
 
-fn cut_list(dome: Dome, radius: Radius = 2500.0) -> Text {
-  dome.parts(radius, 0.5).map(part => "{part.edges.size} of {part.length().to_fixed(1)}").join(", ")
+fn cut_list(dome: Dome, radius: Radius = 2500.0, hub_radius: HubRadius = 0.0) -> Text {
+  dome.parts(radius, 0.5, hub_radius)
+    .map(part => "{part.edges.size} of {part.length().to_fixed(1)}")
+    .join(", ")
 }
 
 test "a dome's parts list has only its own struts" {
@@ -208,3 +212,49 @@ test "a hub radius is finite and not negative" {
 }
 
 expect "{NothingLeft { strut: 7 }}" == "the hubs would leave nothing of strut 7"
+
+test "a parts list allows for the hubs" {
+  dome = ball("u3I").dome(5)
+  expect cut_list(dome, hub_radius: 40.0) == "30 of 790.3, 55 of 927.2, 80 of 949.3"
+  expect cut_list(dome, hub_radius: 0.0) == "30 of 871.5, 55 of 1008.9, 80 of 1031.0"
+  expect cut_list(flat("oC").dome(2), 1000.0, hub_radius: 30.0) == "12 of 577.5, 16 of 763.5"
+  expect cut_list(ball("C").dome(2), hub_radius: 100.0) == "12 of 2641.8"
+}
+
+test "a leveled dome's struts are shortened as it stands, and its height and kinds aren't" {
+  dome = ball("u3I").dome(5).level()
+  expect cut_list(dome, hub_radius: 40.0)
+    == "30 of 790.3, 15 of 926.4, 40 of 927.2, 10 of 938.4, 60 of 949.1, 10 of 960.7"
+  expect stance(dome) == "2942.4 high, 0.0 out of level"
+
+  common = dome.panel_kinds(2500.0, 0.5)[0]
+  expect common.lengths().map(length => length.to_fixed(1)) == ["1008.9", "1030.9", "1030.9"]
+
+  cuts = dome.parts(2500.0, 0.5, hub_radius: 40.0)
+  expect common.struts.map(strut => cuts[strut.index].length().to_fixed(1))
+    == ["927.2", "949.1", "949.1"]
+}
+
+test "a parts list is refused as the struts' own lengths are" {
+  dome = ball("u3I").dome(5)
+  first = dome.parts(2500.0, 0.5)[0].edges.min() else panic("a part has struts")
+  expect cut_list(dome, hub_radius: 429.0) == "30 of 0.2, 55 of 132.9, 80 of 154.2"
+  expect dome.parts(2500.0, 0.5, hub_radius: 430.0) fails NothingLeft { strut } and strut == first
+}
+
+test "a part that the hubs would spread past the tolerance is refused" {
+  dome = polyhedra.build(polyhedra.parse("tY8")).dome(2)
+  lengths = dome.strut_lengths(2500.0, hub_radius: 40.0)
+  spreads = dome.parts(2500.0, 0.5).map(part => {
+    own = part.edges.map(strut => lengths[strut]).sorted_by(length => length)
+    own[own.size - 1] - own[0]
+  })
+
+  expect spreads.any(spread => spread.to_fixed(1) == "14.0")
+  expect dome.parts(2500.0, 0.5, hub_radius: 40.0) fails PartTooWide { part, spread, .. }
+    and spreads.find_where(other => other > 0.5) == part
+    and spread == spreads[part]
+}
+
+expect "{PartTooWide { part: 2, spread: 0.75, tolerance: 0.5 }}"
+  == "the hubs would leave the struts of part 2 up to 0.75 apart, and the tolerance is 0.5"
