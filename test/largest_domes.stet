@@ -28,6 +28,28 @@ fn list_all(text: Str, dome: Dome, tolerance: polyhedra.Tolerance) -> (List<Int>
   (hubs, panels)
 }
 
+// Hubs of radius 40 take 80.0 off every strut of a dome this large.
+fn allow_for_hubs(text: Str, dome: Dome) {
+  start = Clock.monotonic()
+  cuts = dome.parts(100_000.0, 0.5, hub_radius: 40.0)
+  before = dome.strut_lengths(100_000.0)
+  after = dome.strut_lengths(100_000.0, hub_radius: 40.0)
+  if cuts.sum(part => part.edges.size) != dome.struts.size {
+    fail WrongAnswer { text, problem: "parts with hubs" }
+  }
+
+  for part in cuts {
+    for strut in part.edges {
+      if (before[strut] - after[strut]).to_fixed(1) != "80.0"
+          or not (part.shortest <= after[strut] <= part.longest) {
+        fail WrongAnswer { text, problem: "strut {strut} with hubs" }
+      }
+    }
+  }
+
+  Console.print("{text}: {cuts.size} parts with hubs, in {Clock.monotonic() - start}")
+}
+
 fn main() {
   half = cut("u182I", 273, row_count: 546)
   if (half.hubs.size, half.struts.size, half.panels.size, half.rim.size)
@@ -36,9 +58,12 @@ fn main() {
   }
 
   _ = list_all("u182I", half.level(), 0.5)
+  allow_for_hubs("u182I", half)
 
   // With no tolerance, there are about as many kinds as there can be.
-  _ = list_all("nearly all of u182I", cut("u182I", 545, row_count: 546).level(), 0.0)
+  most = cut("u182I", 545, row_count: 546).level()
+  _ = list_all("nearly all of u182I", most, 0.0)
+  allow_for_hubs("nearly all of u182I", most)
 
   cone = cut("Y500000", 1, row_count: 2).level()
   if list_all("Y500000", cone, 0.5) != ([500_000, 1], [500_000])
