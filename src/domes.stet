@@ -115,6 +115,16 @@ pub fn Dome.strut_lengths(self, radius: Radius = 1.0, hub_radius: HubRadius = 0.
     every length in result { length > 0.0 }
   }
 
+  claim if succeeds and hub_radius > 0.0 {
+    every at, length in result {
+      length == shortening.left_of(@center_lengths(radius)[at], @bends()[at], hub_radius)
+    }
+  }
+
+  claim if fails NothingLeft(refusal) {
+    shortening.is_first_gone(refusal.strut, @center_lengths(radius), @bends(), radius, hub_radius)
+  }
+
   lengths = @center_lengths(radius)
   if hub_radius == 0.0 { return lengths }
   shortening.shorten(lengths, @bends(), radius, hub_radius)
@@ -140,6 +150,35 @@ pub fn Dome.parts(
 ) -> List<Part> fails NothingLeft | PartTooWide {
   claim if hub_radius == 0.0 {
     succeeds and identical(result, @center_parts(radius, tolerance))
+  }
+
+  claim if succeeds {
+    result.size == @center_parts(radius, tolerance).size
+      and every at, part in result { part.edges == @center_parts(radius, tolerance)[at].edges }
+  }
+
+  claim if succeeds {
+    every strut in 0..@struts.size { parts.times_listed(result, strut) == 1 }
+  }
+
+  claim if succeeds {
+    @strut_lengths(radius, hub_radius) returns lengths and every part in result {
+      parts.is_sound(part, lengths, tolerance) and shortening.reaches_limits(part, lengths)
+    }
+  }
+
+  claim if succeeds and hub_radius > 0.0 {
+    every part in result { part.shortest > 0.0 and part.length() > 0.0 }
+  }
+
+  claim if fails NothingLeft(refusal) {
+    @strut_lengths(radius, hub_radius) fails NothingLeft(same) and same == refusal
+  }
+
+  claim if fails PartTooWide(refusal) {
+    @strut_lengths(radius, hub_radius) returns lengths
+      and @center_parts(radius, tolerance).get(refusal.part) is some(part)
+      and shortening.is_too_wide(part, lengths, tolerance)
   }
 
   centered = @center_parts(radius, tolerance)
