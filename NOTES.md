@@ -2,12 +2,12 @@
 
 ## Open questions about the spec
 - **What if allowing for hubs spreads a part wider than the tolerance?** Struts of one length can
-  have different bends, and so lose different amounts. In two rows of a rough `tY8`, with a radius of
-  2500, a tolerance of 0.5 and a hub radius of 40, one part's struts end up 14 apart. Cutting those
-  alike would break rules 7 and 12, and splitting the part would make a kind's reading name the wrong
-  one. So that parts list is refused, and the struts' own lengths are still given. At those sizes it
-  happens to about a quarter of rough domes and one flat-faced dome in a thousand, and wasn't seen on
-  a sphere. With a tolerance of zero, rounding is enough to cause it.
+  have different bends, and so lose different amounts. In two rows of a rough `tY8`, with a radius
+  of 2500, a tolerance of 0.5 and a hub radius of 40, one part's struts end up 14 apart. Cutting
+  those alike would break rules 7 and 12, and splitting the part would make a kind's reading name
+  the wrong one. So that parts list is refused, and the struts' own lengths are still given. At
+  those sizes it happens to about a quarter of rough domes and one flat-faced dome in a thousand,
+  and wasn't seen on a sphere. With a tolerance of zero, rounding is enough to cause it.
 
 ## Rules that must always hold
 1. Every edge borders exactly two faces, so my solid has no holes and no fins.
@@ -75,10 +75,10 @@
 - The reading of a panel, or of a hub that isn't on the rim, starts where it sorts first: by each
   strut's part, the next strut's part and the opening between them. A member's own list of struts
   may start elsewhere.
-- Allowing for hubs takes the hub radius, divided by the cosine of the bend, off each end of a strut.
-  It only changes the parts list and the struts' own lengths, and each part keeps its struts and its
-  position.
-- A strut with nothing left is refused, and the lowest-numbered one is named. So that rounding doesn't
-  decide, up to 1e-12 of the radius counts as nothing.
+- Allowing for hubs takes the hub radius, divided by the cosine of the bend, off each end of a
+  strut. It only changes the parts list and the struts' own lengths, and each part keeps its struts
+  and its position.
+- A strut with nothing left is refused, and the lowest-numbered one is named. So that rounding
+  doesn't decide, up to 1e-12 of the radius counts as nothing.
 - If a parts list could be refused for both reasons, a strut with nothing left comes before a part
   that's too wide. Of several such parts, the first is named.
