@@ -326,8 +326,15 @@ test refusal_of {
   "tk5D"         => "at position 2 of the recipe: only u, P, A and Y take a number"
   "u200I"        => "the solid would have 1,200,000 edges, and max_edges is 1,000,000"
   "u9999999999I" => "the solid would have too many edges to count"
-  "udI"          => "step 2 subdivides triangles, but the solid has other faces, so put a kis before it"
 }
+
+test "a refusal to subdivide says where the k goes" {
+  (text, step) = each(("u3C", 1), ("ku3C", 1), ("udI", 2))
+  expect refusal_of(text)
+    == "step {step} subdivides triangles, but the solid has other faces, so put k to the right of that u and its number, as in u3kC"
+}
+
+expect build(parse("u3kC")).mesh.counts() == Counts { corners: 110, edges: 324, faces: 216 }
 
 expect "{NotRelaxed { deviation: 0.5, tolerance: 0.25 }}"
   == "the shape is 0.5 from its goal, and the tolerance is 0.25"
