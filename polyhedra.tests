@@ -334,6 +334,26 @@ test "a refusal to subdivide says where the k goes" {
     == "step {step} subdivides triangles, but the solid has other faces, so put k to the right of that u and its number, as in u3kC"
 }
 
+// This reads the step and the side from the refusal's words, as a builder would.
+test "doing what a refusal says gets any recipe past that step" (picks: [u8; 5], seed: u8) {
+  choices: List<Text> = ["u", "u3", "u12", "d", "k", "t", "a", "g", "n", "r"]
+  var terms: List<Text> = picks.map(pick => choices[pick % choices.size])
+  terms.push(["C", "I", "P5"][seed % 3])
+  for _ in 0..=terms.count(term => term.starts_with("u")) {
+    _ = predict(parse(terms.join(""))) catch NotTriangles(refusal) {
+      words = "{refusal}"
+      step = words.words().get(1)?.to_int() else panic("it names a step")
+      side = if words.contains("put k to the right") { 1 } else { 0 }
+      terms.insert(terms.size - 1 - step + side, "k")
+      continue
+    }
+
+    return
+  }
+
+  panic("{terms.join("")} is still refused")
+}
+
 expect build(parse("u3kC")).mesh.counts() == Counts { corners: 110, edges: 324, faces: 216 }
 
 expect "{NotRelaxed { deviation: 0.5, tolerance: 0.25 }}"
