@@ -21,7 +21,7 @@ TooLarge is Shown {
 
 NotTriangles is Shown {
   fn text(self) -> Text {
-    "step {@step + 1} subdivides triangles, but the solid has other faces, so put a kis before it"
+    "step {@step + 1} subdivides triangles, but the solid has other faces, so put k to the right of that u and its number, as in u3kC"
   }
 }
 
