@@ -174,6 +174,39 @@ test "a box's rim hubs have the same struts as its others, but aren't of their k
   expect sizes(hubs) == [4, 4] and hubs.count(kind => kind.is_rim_hub()) == 1
 }
 
+fn figures(kind: Kind) -> Text {
+  var words = List<Text>()
+  for at, length in kind.lengths() {
+    words.push(length.to_fixed(1))
+    if kind.angles().get(at) is some(angle) { words.push("{angle.to_fixed(2)}°") }
+  }
+
+  words.join(", ")
+}
+
+test "a corner that leveling turns inward opens by more than 180°" {
+  dome = flat("tI").dome(4).level()
+  panels = dome.panel_kinds(2500.0, 0.5)
+  expect sizes(panels) == [10, 6, 5, 5] and panels[3].members.has(15)
+  expect figures(panels[3])
+    == "803.2, 202.39°, 803.2, 72.16°, 1221.4, 102.91°, 1030.1, 102.91°, 1221.4, 72.16°"
+
+  hubs = dome.hub_kinds(2500.0, 0.5).filter(kind => figures(kind) == "803.2, 202.39°, 803.2")
+  expect sizes(hubs) == [5] and hubs[0].members.has(40)
+}
+
+test "a star's corners turn outward and inward by turns" {
+  expect ball("akO").dome(1).panel_kinds(2500.0, 0.5).map(figures)
+    == [List.filled(4, "1333.2, 75.12°, 1333.2, 220.69°").join(", ")]
+}
+
+test "a corner that's straight as seen from the center doesn't turn inward" {
+  dome = ball(each("akT", "rakT")).dome(1)
+  expect dome.panel_kinds(2500.0, 0.5)[0].angles().map(angle => angle.to_fixed(2))
+    == ["81.58", "135.00", "81.58", "135.00", "81.58", "135.00"]
+  expect sizes(dome.hub_kinds(2500.0, 0.5)) == [3, 3]
+}
+
 test "each end of a strut loses the hub radius over the cosine of its bend" {
   box = ball("C").dome(2)
   expect box.strut_lengths(2500.0).map(length => length.to_fixed(1)) == List.filled(12, "2886.8")
