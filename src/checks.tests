@@ -2,6 +2,7 @@
 // would, and use none of the package's own logic.
 
 import math { pi }
+import ./domes { Dome, Panel }
 import ./mesh { Face, Mesh, Point }
 
 // Expects one surface with no holes, fins, doubled edges or pinched corners, shaped like a ball.
@@ -106,4 +107,15 @@ pub fn expect_single_cover(mesh: Mesh) {
 pub fn collapsed(take mesh: Mesh) -> Mesh {
   mesh.move_corners(List.filled(mesh.corners.size, mesh.corners[0]))
   mesh
+}
+
+// Whether a walk around the panel turns right at this corner, seen along the line through its hub
+// and the center. A turn of under a billionth of a radian is straight.
+pub fn looks_inward(dome: Dome, panel: Panel, at: Size) -> Bool {
+  size = panel.hubs.size
+  places = [at + size - 1, at, at + 1].map(step => dome.hubs[panel.hubs[step % size]].place)
+  up = places[1].normalize_or_zero()
+  left = up.cross(places[1] - places[0]).normalize_or_zero()
+  onward = places[2] - places[1]
+  onward.dot(left).atan2(onward.dot(left.cross(up))) < -1e-9
 }

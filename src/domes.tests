@@ -1,5 +1,5 @@
 import vectors { vec3 }
-import ./checks { is_near }
+import ./checks { is_near, looks_inward }
 import ./samples { ball, domes_of, each_solid }
 
 test "a strut is as long as its edge, and each end's bend is its own hub's" {
@@ -12,6 +12,23 @@ test "a strut is as long as its edge, and each end's bend is its own hub's" {
       along = (to - from).normalize_or_zero()
       expect is_near(bends.from.to_radians().sin(), -along.dot(from.normalize_or_zero()))
       expect is_near(bends.to.to_radians().sin(), along.dot(to.normalize_or_zero()))
+    }
+  }
+}
+
+test "an opening is more than 180° exactly when its corner turns inward" {
+  for cut in domes_of(each_solid()) {
+    for dome in [cut, cut.level() catch _ { cut }] {
+      (hubs, panels) = (dome.hub_figures(1.0), dome.panel_figures(1.0))
+      for index, panel in dome.panels {
+        for at, hub in panel.hubs {
+          opening = panels[index].openings[(at + panel.hubs.size - 1) % panel.hubs.size]
+          expect (opening > 180.0) == looks_inward(dome, panel, at)
+
+          leaving = dome.hubs[hub].struts.find(panel.struts[at]) else panic("it ends at this hub")
+          expect hubs[hub].openings[leaving] == opening
+        }
+      }
     }
   }
 }

@@ -1,3 +1,4 @@
+import ./checks { looks_inward }
 import ./domes { Dome }
 import ./samples { ball, domes_of, each_solid }
 
@@ -55,7 +56,8 @@ fn corners_of(dome: Dome) -> List<Corner> {
       back = dome.hubs[panel.hubs[before]].place - dome.hubs[hub].place
       on = dome.hubs[panel.hubs[(at + 1) % size]].place - dome.hubs[hub].place
       (a, b) = (back / back.length(), on / on.length())
-      degrees = Length(2.0 * (a - b).length().atan2((a + b).length()).to_degrees())
+      between = 2.0 * (a - b).length().atan2((a + b).length()).to_degrees()
+      degrees = Length(if looks_inward(dome, panel, at) { 360.0 - between } else { between })
       corners.push(Corner {
         hub,
         panel: index,
