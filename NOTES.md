@@ -30,6 +30,7 @@
 13. With no hub radius, or one of zero, every answer is measured between the hubs' centers, and none
     is refused for its hubs.
 14. When I allow for hubs, I'm never given a strut whose length is zero or less.
+15. An opening is more than 180° exactly when its corner turns inward, seen from the center.
 
 ## Other rules
 - A "twist" is one of four steps, under their usual names: gyro, snub, propeller and whirl.
@@ -72,6 +73,9 @@
 - Leveling is refused if another hub would be exactly on the floor, or a panel exactly on the point
   of folding. So that rounding doesn't decide, a gap of up to 1e-12 of the radius counts as none.
 - A bend is negative where a strut rises outward, as it does from a hub in a dent.
+- A corner counts as straight, and not inward, if moving its hubs by about 1e-12 of the radius would
+  make it straight as seen from the center.
+- Openings on either side of 180° share a group if the angle tolerance covers them.
 - The reading of a panel, or of a hub that isn't on the rim, starts where it sorts first: by each
   strut's part, the next strut's part and the opening between them. A member's own list of struts
   may start elsewhere.

@@ -270,9 +270,18 @@ fn Dome.panel_figures(self, radius: Radius) -> List<Figure> {
   })
 }
 
-// The degrees between two struts that meet at a hub.
+// The degrees across a panel's corner, which goes counterclockwise from one strut to the other.
 fn Dome.opening(self, hub: Size, first: Size, second: Size) -> Length {
-  Length(degrees_between(@away_from(hub, @struts[first]), @away_from(hub, @struts[second])))
+  (from, to) = (@away_from(hub, @struts[first]), @away_from(hub, @struts[second]))
+  between = degrees_between(from, to)
+  Length(if turns_inward(@hubs[hub].place, from, to) { 360.0 - between } else { between })
+}
+
+// This looks along the line through the corner and the center. Symmetry can make a corner straight
+// from there, so it has to turn by more than rounding could make it.
+fn turns_inward(place: Point, from: Point, to: Point) -> Bool {
+  doubt = leveling.rounding * (from.length() + to.length()) * place.length()
+  from.cross(to).dot(place) < -doubt
 }
 
 fn Dome.away_from(self, hub: Size, strut: Strut) -> Point {
