@@ -1,7 +1,7 @@
 // Domes with well-known figures, as a program that imports the package sees them.
 
 import polyhedra {
-  BrokenRim, Dome, HubRadius, Kind, NothingLeft, PartTooWide, Radius, RowsOutOfRange,
+  BrokenRim, Dome, HubRadius, Kind, NothingLeft, PartTooWide, Radius, RowsOutOfRange, Tolerance,
 }
 import /src/checks { is_near }
 import /src/samples { ball, flat }
@@ -291,3 +291,30 @@ test "a part that the hubs would spread past the tolerance is refused" {
 
 expect "{PartTooWide { part: 2, spread: 0.75, tolerance: 0.5 }}"
   == "the hubs would leave the struts of part 2 up to 0.75 apart, and the tolerance is 0.5"
+
+// What's said of the parts list, and of the struts' own lengths.
+fn answers(dome: Dome, hub_radius: HubRadius, tolerance: Tolerance = 0.5) -> (Text, Text) {
+  (
+    ("{dome.parts(2500.0, tolerance, hub_radius).size} parts") catch e { "{e}" },
+    ("{dome.strut_lengths(2500.0, hub_radius).size} lengths") catch e { "{e}" },
+  )
+}
+
+test "hubs that meet are refused, though no strut joins them" {
+  dome = ball("oeI").dome(6).level()
+  words = "hubs 0 and 51 would meet, as their centers are within twice the hub radius"
+  expect answers(dome, HubRadius(each(3.02, 40.0))) == (words, words)
+
+  // With no tolerance, a part would be too wide as well.
+  expect answers(dome, 40.0, tolerance: 0.0) == (words, words)
+}
+
+test "hubs that are clear of each other aren't refused, and a strut with nothing left comes first" {
+  cut = ball("oeI").dome(6)
+  lengths = "{cut.struts.size} lengths"
+  expect answers(cut, 40.0) == ("6 parts", lengths)
+  expect answers(cut.level(), HubRadius(each(0.0, 3.01))) == ("10 parts", lengths)
+
+  words = "the hubs would leave nothing of strut 0"
+  expect answers(cut.level(), 138.0) == (words, words)
+}
