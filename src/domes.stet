@@ -1,5 +1,6 @@
 // The part of a solid that stands above a rim, as a builder sees it.
 
+import ./clearance
 import ./kinds { Figure, Kind }
 import ./leveling { NotLeveled }
 import ./mesh { Point }
@@ -121,6 +122,8 @@ pub fn Dome.strut_lengths(self, radius: Radius = 1.0, hub_radius: HubRadius = 0.
     }
   }
 
+  claim if succeeds and hub_radius > 0.0 { clearance.are_clear(@hubs, radius, hub_radius) }
+
   claim if fails NothingLeft(refusal) {
     shortening.is_first_gone(refusal.strut, @center_lengths(radius), @bends(), radius, hub_radius)
   }
@@ -170,6 +173,8 @@ pub fn Dome.parts(
   claim if succeeds and hub_radius > 0.0 {
     every part in result { part.shortest > 0.0 and part.length() > 0.0 }
   }
+
+  claim if succeeds and hub_radius > 0.0 { clearance.are_clear(@hubs, radius, hub_radius) }
 
   claim if fails NothingLeft(refusal) {
     @strut_lengths(radius, hub_radius) fails NothingLeft(same) and same == refusal
