@@ -31,6 +31,8 @@
     is refused for its hubs.
 14. When I allow for hubs, I'm never given a strut whose length is zero or less.
 15. An opening is more than 180° exactly when its corner turns inward, seen from the center.
+16. When I allow for hubs, I'm never given lengths for a dome in which two hubs' centers are within
+    twice the hub radius.
 
 ## Other rules
 - A "twist" is one of four steps, under their usual names: gyro, snub, propeller and whirl.
@@ -84,5 +86,6 @@
   and its position.
 - A strut with nothing left is refused, and the lowest-numbered one is named. So that rounding
   doesn't decide, up to 1e-12 of the radius counts as nothing.
-- If a parts list could be refused for both reasons, a strut with nothing left comes before a part
-  that's too wide. Of several such parts, the first is named.
+- Two hubs meet if the gap between them is no more than 1e-12 of the radius.
+- If a parts list could be refused for several reasons, a strut with nothing left comes first, then
+  hubs that meet, and then a part that's too wide. Of several such parts, the first is named.

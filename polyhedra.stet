@@ -2,6 +2,7 @@
 
 pub module
 
+import ./src/clearance
 import ./src/counting
 import ./src/cutting
 import ./src/domes
@@ -54,6 +55,7 @@ pub type RowsOutOfRange = cutting.RowsOutOfRange
 pub type BrokenRim = cutting.BrokenRim
 pub type NotLeveled = leveling.NotLeveled
 pub type NothingLeft = shortening.NothingLeft
+pub type HubsMeet = clearance.HubsMeet
 pub type PartTooWide = shortening.PartTooWide
 
 // Reads a recipe in Conway's notation, such as "tI" or "du3A3". Its steps go from right to left.

@@ -1,6 +1,6 @@
 // The part of a solid that stands above a rim, as a builder sees it.
 
-import ./clearance
+import ./clearance { HubsMeet }
 import ./kinds { Figure, Kind }
 import ./leveling { NotLeveled }
 import ./mesh { Point }
@@ -104,7 +104,7 @@ fn Dome.rise_above_rim(self, heights: [F64]) -> F64 {
 
 // Returns each strut's own length, between the walls of hubs of this radius.
 pub fn Dome.strut_lengths(self, radius: Radius = 1.0, hub_radius: HubRadius = 0.0) -> List<Length>
-    fails NothingLeft {
+    fails NothingLeft | HubsMeet {
   claim if succeeds { result.size == @struts.size }
   claim if hub_radius == 0.0 {
     succeeds and every at, strut in @struts {
@@ -128,9 +128,15 @@ pub fn Dome.strut_lengths(self, radius: Radius = 1.0, hub_radius: HubRadius = 0.
     shortening.is_first_gone(refusal.strut, @center_lengths(radius), @bends(), radius, hub_radius)
   }
 
+  claim if fails HubsMeet(refusal) {
+    clearance.is_first_meeting(refusal, @hubs, radius, hub_radius)
+  }
+
   lengths = @center_lengths(radius)
   if hub_radius == 0.0 { return lengths }
-  shortening.shorten(lengths, @bends(), radius, hub_radius)
+  shortened = shortening.shorten(lengths, @bends(), radius, hub_radius)
+  clearance.check(@hubs, radius, hub_radius)
+  shortened
 }
 
 // From the center of one hub to the center of the next.
@@ -150,7 +156,7 @@ pub fn Dome.parts(
   radius: Radius = 1.0,
   tolerance: Tolerance = 1e-6,
   hub_radius: HubRadius = 0.0,
-) -> List<Part> fails NothingLeft | PartTooWide {
+) -> List<Part> fails NothingLeft | HubsMeet | PartTooWide {
   claim if hub_radius == 0.0 {
     succeeds and identical(result, @center_parts(radius, tolerance))
   }
@@ -178,6 +184,10 @@ pub fn Dome.parts(
 
   claim if fails NothingLeft(refusal) {
     @strut_lengths(radius, hub_radius) fails NothingLeft(same) and same == refusal
+  }
+
+  claim if fails HubsMeet(refusal) {
+    @strut_lengths(radius, hub_radius) fails HubsMeet(same) and same == refusal
   }
 
   claim if fails PartTooWide(refusal) {

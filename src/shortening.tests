@@ -1,4 +1,6 @@
+import /polyhedra { Solid }
 import ./checks { is_near }
+import ./clearance { HubsMeet }
 import ./domes { Dome }
 import ./mesh { Point }
 import ./samples { ball, domes_of, each_solid }
@@ -17,17 +19,40 @@ fn modeled_lengths(dome: Dome, radius: F64, hub_radius: F64) -> List<F64> {
   })
 }
 
+// This tries every two hubs.
+fn modeled_meeting(dome: Dome, radius: F64, hub_radius: F64) -> HubsMeet? {
+  for hub in 0..dome.hubs.size {
+    for other in hub + 1..dome.hubs.size {
+      apart = (dome.hubs[hub].place * radius - dome.hubs[other].place * radius).length()
+      if apart <= 2.0 * hub_radius { return HubsMeet { hub, other } }
+    }
+  }
+
+  none
+}
+
+// Leveling a dome of oeI can bring hubs together that no strut joins.
+fn each_solid_or_crowded() -> Solid {
+  if each(true, false) { ball("oeI") } else { each_solid() }
+}
+
 test "a strut runs from one pipe's wall to the other's, as in the model" {
   hub_radius = HubRadius(each(40.0, 333.0))
-  for cut in domes_of(each_solid()) {
+  for cut in domes_of(each_solid_or_crowded()) {
     for dome in [cut, cut.level() catch _ { cut }] {
       modeled = modeled_lengths(dome, 2500.0, hub_radius)
-      lengths = dome.strut_lengths(2500.0, hub_radius) catch NothingLeft(refusal) {
-        expect modeled.find_where(length => length <= 0.0) == refusal.strut
+      gone = modeled.find_where(length => length <= 0.0)
+      meeting = modeled_meeting(dome, 2500.0, hub_radius)
+      lengths = dome.strut_lengths(2500.0, hub_radius) catch e {
+        match e {
+          NothingLeft(refusal) => expect gone == refusal.strut
+          HubsMeet(refusal) => expect gone is none and meeting == refusal
+        }
+
         continue
       }
 
-      expect lengths.size == modeled.size
+      expect meeting is none and lengths.size == modeled.size
       for at, length in lengths { expect length > 0.0 and is_near(length, modeled[at]) }
     }
   }
@@ -50,22 +75,24 @@ fn spread_of(part: Part, lengths: [F64]) -> F64 {
 
 test "the parts keep their struts and their order, and have the model's lengths" {
   (tolerance, hub_radius) = each((0.5, 40.0), (123.4, 333.0))
-  for cut in domes_of(each_solid()) {
+  for cut in domes_of(each_solid_or_crowded()) {
     dome = cut.level() catch _ { cut }
     centered = dome.parts(2500.0, tolerance)
     modeled = modeled_lengths(dome, 2500.0, hub_radius)
     gone = modeled.find_where(length => length <= 0.0)
+    meeting = modeled_meeting(dome, 2500.0, hub_radius)
     too_wide = centered.find_where(part => spread_of(part, modeled) > tolerance)
     cuts = dome.parts(2500.0, tolerance, hub_radius) catch e {
       match e {
         NothingLeft(refusal) => expect gone == refusal.strut
-        PartTooWide(refusal) => expect gone is none and too_wide == refusal.part
+        HubsMeet(refusal) => expect gone is none and meeting == refusal
+        PartTooWide(refusal) => expect gone is none and meeting is none and too_wide == refusal.part
       }
 
       continue
     }
 
-    expect gone is none and too_wide is none
+    expect gone is none and meeting is none and too_wide is none
     expect cuts.map(part => part.edges) == centered.map(part => part.edges)
     for part in cuts {
       own = part.edges.map(strut => modeled[strut]).sorted_by(length => length)

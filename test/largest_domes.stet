@@ -1,6 +1,6 @@
 // Cuts domes from solids of about a million edges, and makes all of their lists.
 
-import polyhedra { Dome, Kind }
+import polyhedra { Dome, HubRadius, HubsMeet, Kind }
 
 data WrongAnswer { text: Text, problem: Text }
 
@@ -50,6 +50,17 @@ fn allow_for_hubs(text: Str, dome: Dome) {
   Console.print("{text}: {cuts.size} parts with hubs, in {Clock.monotonic() - start}")
 }
 
+// At a radius of a million, expects all the struts' lengths or else the two hubs that meet.
+fn expect_with_hubs(text: Str, dome: Dome, hub_radius: HubRadius, expected: Str) {
+  start = Clock.monotonic()
+  answer = ("{dome.strut_lengths(1e6, hub_radius).size} struts") catch HubsMeet(refusal) {
+    "hubs {refusal.hub} and {refusal.other}"
+  }
+
+  if answer != expected { fail WrongAnswer { text, problem: answer } }
+  Console.print("{text}: {answer} at a hub radius of {hub_radius}, in {Clock.monotonic() - start}")
+}
+
 fn main() {
   half = cut("u182I", 273, row_count: 546)
   if (half.hubs.size, half.struts.size, half.panels.size, half.rim.size)
@@ -70,6 +81,14 @@ fn main() {
       or cone.hub_kinds(2500.0, 0.5)[1].struts.size != 500_000 {
     fail WrongAnswer { text: "Y500000", problem: "kinds" }
   }
+
+  expect_with_hubs("Y500000", cone, 1.0, "1000000 struts")
+
+  // These hubs nearly fill the struts, so each has as many near it as it can.
+  expect_with_hubs("nearly all of u182I", most, 2400.0, "{most.struts.size} struts")
+
+  // All of these struts are long, but the hubs are crowded into rings.
+  expect_with_hubs("jY250000", cut("jY250000", 1, row_count: 2), 100_000.0, "hubs 0 and 1")
 
   // This has one panel with a third of a million sides.
   _ = list_all("P333333", cut("P333333", 2, row_count: 3).level(), 0.0)
