@@ -278,6 +278,12 @@ test "rounding doesn't split struts that symmetry makes equal" {
   expect build(parse("wwD")).relax(each(Goal.all)).parts().all(part => part.edges.size % 30 == 0)
 }
 
+test "a tolerance that falls exactly on a gap doesn't split identical struts" {
+  cuts = build(parse("kP6")).relax(:flat_faces).parts(radius: 1000.0, tolerance: 250.0)
+  expect cut_list(cuts) == ["24 x 724.7", "18 x 1000.0", "12 x 1250.0"]
+    or cut_list(cuts) == ["24 x 724.7", "30 x 1125.0"]
+}
+
 test "each edge's length is the distance between its corners, times the radius" {
   solid = build(parse("gY5"))
   expect solid.edge_lengths() == edge_lengths(solid.mesh).map(length => Length(length))

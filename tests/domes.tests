@@ -165,6 +165,18 @@ test "hubs with equal struts differ by their openings, until the tolerance cover
   expect sizes(dome.hub_kinds(1000.0, 0.5, angle_tolerance: 15.0)) == [20, 10, 10]
 }
 
+test "an angle tolerance that falls exactly on a gap doesn't split identical pieces" {
+  football = flat("tI").dome(3)
+  expect sizes(football.panel_kinds(2500.0, 0.5, angle_tolerance: 12.0)) == [10, 6]
+
+  hubs = sizes(football.hub_kinds(2500.0, 0.5, angle_tolerance: 12.0))
+  expect hubs == [20, 10, 5, 5] or hubs == [20, 10, 10]
+
+  dome = flat("aC").dome(2)
+  expect sizes(dome.panel_kinds(2500.0, 0.5, angle_tolerance: 30.0)) == [5, 4]
+  expect sizes(dome.hub_kinds(2500.0, 0.5, angle_tolerance: 30.0)) == [4, 4, 4]
+}
+
 test "kites are of one kind, whichever corner each starts from" {
   expect sizes(flat("oC").dome(2).panel_kinds(1000.0, 0.5)) == [12]
 }
