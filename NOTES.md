@@ -33,6 +33,8 @@
 15. An opening is more than 180° exactly when its corner turns inward, seen from the center.
 16. When I allow for hubs, I'm never given lengths for a dome in which two hubs' centers are within
     twice the hub radius.
+17. Pieces that differ only by rounding are listed together, unless my tolerance is too small to
+    cover rounding, and no group is wider than my tolerance.
 
 ## Other rules
 - A "twist" is one of four steps, under their usual names: gyro, snub, propeller and whirl.

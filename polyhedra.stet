@@ -172,9 +172,9 @@ pub fn Solid.parts(self, radius: Radius = 1.0, tolerance: Tolerance = 1e-6) -> L
   claim every edge in 0..@mesh.edges.size { parts.times_listed(result, edge) == 1 }
   claim every part in result { parts.is_sound(part, @edge_lengths(radius), tolerance) }
   claim every part in result { parts.is_tight(part, @edge_lengths(radius)) }
-  claim parts.are_apart(result, tolerance)
+  claim parts.are_apart(result, @edge_lengths(radius), tolerance, radius)
 
-  parts.group(@edge_lengths(radius), tolerance)
+  parts.group(@edge_lengths(radius), tolerance, radius)
 }
 
 // Counts the rows of faces, from the one on top to the one at the bottom.

@@ -205,9 +205,9 @@ fn Dome.center_parts(self, radius: Radius, tolerance: Tolerance) -> List<Part> {
   claim every strut in 0..@struts.size { parts.times_listed(result, strut) == 1 }
   claim every part in result { parts.is_sound(part, @center_lengths(radius), tolerance) }
   claim every part in result { parts.is_tight(part, @center_lengths(radius)) }
-  claim parts.are_apart(result, tolerance)
+  claim parts.are_apart(result, @center_lengths(radius), tolerance, radius)
 
-  parts.group(@center_lengths(radius), tolerance)
+  parts.group(@center_lengths(radius), tolerance, radius)
 }
 
 // At each end of a strut, the degrees by which it dips inward from the plane that's square to the
@@ -239,7 +239,12 @@ pub fn Dome.hub_kinds(
     kinds.is_within(kind, @center_parts(radius, tolerance), angle_tolerance)
   }
 
-  kinds.sort(@hub_figures(radius), @center_parts(radius, tolerance), angle_tolerance)
+  kinds.sort(
+    @hub_figures(radius),
+    @center_parts(radius, tolerance),
+    angle_tolerance,
+    @angle_scale(),
+  )
 }
 
 // Lists the kinds of panels. Each opening is both a hub's and a panel's, so the groups are the
@@ -256,7 +261,19 @@ pub fn Dome.panel_kinds(
     kinds.is_within(kind, @center_parts(radius, tolerance), angle_tolerance)
   }
 
-  kinds.sort(@panel_figures(radius), @center_parts(radius, tolerance), angle_tolerance)
+  kinds.sort(
+    @panel_figures(radius),
+    @center_parts(radius, tolerance),
+    angle_tolerance,
+    @angle_scale(),
+  )
+}
+
+// The degrees by which an opening can change for each radius that a hub moves. A short strut swings
+// the furthest, so it magnifies rounding the most.
+fn Dome.angle_scale(self) -> F64 {
+  shortest = @center_lengths(1.0).min() else panic("every dome has struts")
+  (1.0 / shortest).to_degrees()
 }
 
 fn Dome.hub_figures(self, radius: Radius) -> List<Figure> {

@@ -66,14 +66,20 @@ internal spec fn is_within(kind: Kind, strut_parts: [Part], angle_tolerance: F64
 }
 
 // Kinds with more members come first, and then those with the lowest-numbered member.
-internal fn sort(figures: [Figure], strut_parts: [Part], angle_tolerance: Tolerance) -> List<Kind> {
+internal fn sort(
+  figures: [Figure],
+  strut_parts: [Part],
+  angle_tolerance: Tolerance,
+  angle_scale: F64,
+) -> List<Kind> {
   claim every member in 0..figures.size { times_listed(result, member) == 1 }
   claim every kind in result { is_sound(kind, figures) }
   claim every kind in result { is_within(kind, strut_parts, angle_tolerance) }
 
   strut_groups = groups_of(strut_parts)
-  opening_groups =
-    groups_of(parts.group(figures.flat_map(figure => figure.openings), angle_tolerance))
+  opening_groups = groups_of(
+    parts.group(figures.flat_map(figure => figure.openings), angle_tolerance, angle_scale)
+  )
   prove every group in opening_groups { group.most - group.least <= angle_tolerance }
 
   readings = figures.map(figure => read_figure(figure, strut_groups, opening_groups))

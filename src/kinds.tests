@@ -7,7 +7,7 @@ fn figure(lengths: [F64], openings: [F64]) -> Figure {
 }
 
 fn kinds_of(figures: [Figure], tolerance: Tolerance = 0.0) -> List<Kind> {
-  sort(figures, parts.group(figures.flat_map(it => it.lengths), tolerance), tolerance)
+  sort(figures, parts.group(figures.flat_map(it => it.lengths), tolerance, 1.0), tolerance, 1.0)
 }
 
 fn members_of(figures: [Figure]) -> List<List<Size>> { kinds_of(figures).map(kind => kind.members) }
@@ -119,7 +119,8 @@ test "the kinds are those of the slow model" {
     dome = cut.level() catch _ { cut }
     corners = corners_of(dome)
     cuts = dome.parts(2500.0, tolerance)
-    angles = parts.group(corners.map(corner => corner.degrees), angle_tolerance)
+    scale = (2500.0 / cuts[0].shortest).to_degrees()
+    angles = parts.group(corners.map(corner => corner.degrees), angle_tolerance, scale)
     (part_of, group_of) = (labels(cuts), labels(angles))
 
     var panels = List.filled(dome.panels.size, List<Int>())

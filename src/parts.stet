@@ -14,42 +14,145 @@ pub data Part { shortest: Length, longest: Length, edges: List<Size> }
 // The length to cut, which is within half the tolerance of each strut's own.
 pub fn Part.length(self) -> F64 { @shortest + (@longest - @shortest) / 2.0 }
 
-// Each part is measured from its shortest strut, and not from the last one that joined, so that a
-// run of nearly equal lengths can't stretch it past the tolerance. That also makes the fewest
-// parts.
-pub fn group(lengths: [Length], tolerance: Tolerance) -> List<Part> {
+// Flattening a large, lopsided solid can leave equal struts half this far apart. It's a fraction of
+// the radius.
+const worst_rounding = 1e-9
+
+// Lengths that differ only by rounding stay together, unless no part could hold them all. `scale`
+// is how far a length can change for each radius that a corner moves, so for struts it's the
+// radius.
+pub fn group(lengths: [Length], tolerance: Tolerance, scale: F64) -> List<Part> {
   claim every edge in 0..lengths.size { times_listed(result, edge) == 1 }
   claim every part in result { is_sound(part, lengths, tolerance) }
   claim every part in result { is_tight(part, lengths) }
-  claim are_apart(result, tolerance)
+  claim are_apart(result, lengths, tolerance, scale)
 
-  order = List.filled_by(lengths.size, edge => edge).sorted_by(edge => lengths[edge])
-  var parts = List<Part>()
-  for at, edge in order {
+  // A fine tolerance is meant to tell small gaps apart, so less of them is put down to rounding.
+  rounding = min(worst_rounding * scale, tolerance / 100.0)
+  order = List.filled_by(lengths.size, edge => Size(edge)).sorted_by(edge => lengths[edge])
+  sorted = order.map(edge => lengths[edge])
+  prove is_rising(sorted)
+  prove every edge in 0..lengths.size { order.has(edge) }
+  prove every length in sorted {
+    any same in lengths { identical(same, length) }
+  }
+
+  prove every length in lengths {
+    any same in sorted { identical(same, length) }
+  }
+
+  var parts = List<Part>(), start: Size = 0
+  while start < order.size {
+    invariant start <= order.size
     invariant every listed in 0..lengths.size {
-      times_listed(parts, listed) == order[..at].count_of(listed)
+      times_listed(parts, listed) == order[..start].count_of(listed)
     }
 
     invariant every part in parts { is_sound(part, lengths, tolerance) }
     invariant every part in parts { is_tight(part, lengths) }
-    invariant are_apart(parts, tolerance)
-    invariant if parts.last() is some(latest) {
-      at > 0 and latest.longest == lengths[order[at - 1]]
+    invariant are_apart(parts, lengths, tolerance, scale)
+    invariant if start < order.size and parts.last() is some(latest) {
+      may_follow(latest.shortest, latest.longest, sorted[start], lengths, tolerance, rounding)
     }
 
-    length = lengths[edge]
-    prove if at > 0 { lengths[order[at - 1]] <= length }
-    prove length - length <= tolerance
-    if edit parts.last() is some(part) and length - part.shortest <= tolerance {
-      part.longest = length
-      part.edges.push(edge)
-      prove is_sound(part, lengths, tolerance)
-    } else {
-      parts.push(Part { shortest: length, longest: length, edges: [edge] })
+    decreases order.size - start
+
+    end = end_of_part(sorted, start, tolerance, rounding)
+    part = Part { shortest: sorted[start], longest: sorted[end - 1], edges: order[start..end] }
+    prove is_sound(part, lengths, tolerance)
+    prove every edge in 0..lengths.size {
+      order[..end].count_of(edge)
+        == order[..start].count_of(edge) + part.edges.count(listed => listed == edge)
+    } by {
+      prove order[..end] == order[..start] + part.edges
     }
+
+    prove if end < order.size {
+      may_follow(part.shortest, part.longest, sorted[end], lengths, tolerance, rounding)
+    } by {
+      in_any_order(part, sorted[end], sorted, lengths, tolerance, rounding)
+    }
+
+    parts.push(part)
+    start = end
   }
 
   parts
+}
+
+// A part is measured from its shortest strut, and not from the last one that joined, so that many
+// nearly equal lengths can't stretch it past the tolerance.
+fn end_of_part(sorted: [Length], start: Size, tolerance: Tolerance, rounding: F64) -> Size {
+  proved require start < sorted.size and is_rising(sorted)
+  claim start < result <= sorted.size and sorted[result - 1] - sorted[start] <= tolerance
+  claim if result < sorted.size {
+    may_follow(sorted[start], sorted[result - 1], sorted[result], sorted, tolerance, rounding)
+  }
+
+  prove sorted[start] - sorted[start] <= tolerance
+  var end = start + 1
+  while end < sorted.size and sorted[end] - sorted[start] <= tolerance {
+    invariant start < end <= sorted.size
+    invariant every at in start..end { sorted[at] - sorted[start] <= tolerance }
+
+    end += 1
+  }
+
+  if end == sorted.size { return end }
+
+  // If the tolerance ends partway through a run, the whole run is left for the next part.
+  var run = end
+  while run > start and sorted[run] - sorted[run - 1] <= rounding {
+    invariant start <= run <= end and is_run(sorted, sorted[run], sorted[end], rounding)
+
+    proof extend_run(sorted, run, sorted[end], rounding)
+    run -= 1
+  }
+
+  prove sorted[end] - sorted[start] > tolerance
+  prove is_run(sorted, sorted[end], sorted[end], rounding)
+  if sorted[end] - sorted[run] > tolerance { end } else { run }
+}
+
+spec fn is_rising(lengths: [Length]) -> Bool {
+  every at in 0..lengths.size {
+    every before in 0..=at { lengths[before] <= lengths[at] }
+  }
+}
+
+proof fn extend_run(sorted: [Length], at: Size, high: F64, rounding: F64) {
+  require is_rising(sorted), 0 < at < sorted.size, sorted[at] - sorted[at - 1] <= rounding
+  require is_run(sorted, sorted[at], high, rounding)
+  claim is_run(sorted, sorted[at - 1], high, rounding)
+}
+
+// Runs don't depend on the order of the lengths.
+proof fn in_any_order(
+  part: Part,
+  next: F64,
+  sorted: [Length],
+  lengths: [Length],
+  tolerance: F64,
+  rounding: F64,
+) {
+  require every length in sorted {
+    any same in lengths { identical(same, length) }
+  }
+
+  require every length in lengths {
+    any same in sorted { identical(same, length) }
+  }
+
+  require may_follow(part.shortest, part.longest, next, sorted, tolerance, rounding)
+  claim may_follow(part.shortest, part.longest, next, lengths, tolerance, rounding)
+
+  prove every high in sorted {
+    if is_run(sorted, next, high, rounding) { is_run(lengths, next, high, rounding) }
+  }
+
+  prove every low in sorted {
+    if is_run(sorted, low, next, rounding) { is_run(lengths, low, next, rounding) }
+  }
 }
 
 pub spec fn times_listed(parts: [Part], edge: Int) -> Int {
@@ -70,10 +173,48 @@ pub spec fn is_tight(part: Part, lengths: [Length]) -> Bool {
     and lengths.get(last) == part.longest
 }
 
-// The parts go from short to long, and each starts with a strut that's too long for the one before.
-pub spec fn are_apart(parts: [Part], tolerance: F64) -> Bool {
+// Each part may follow the one before. A gap counts as rounding if it's within both a billionth of
+// the scale and a hundredth of the tolerance.
+pub spec fn are_apart(parts: [Part], lengths: [Length], tolerance: F64, scale: F64) -> Bool {
+  rounding = min(1e-9 * scale, tolerance / 100.0)
   every at in 1..parts.size {
-    parts[at - 1].longest <= parts[at].shortest
-      and parts[at].shortest - parts[at - 1].shortest > tolerance
+    may_follow(
+      parts[at - 1].shortest,
+      parts[at - 1].longest,
+      parts[at].shortest,
+      lengths,
+      tolerance,
+      rounding,
+    )
+  }
+}
+
+// After a part with these limits, another only starts at `next` if the run from there wouldn't fit.
+// And that only splits a run that's wider than the tolerance.
+spec fn may_follow(
+  shortest: F64,
+  longest: F64,
+  next: F64,
+  lengths: [Length],
+  tolerance: F64,
+  rounding: F64,
+) -> Bool {
+  longest <= next
+    and (any high in lengths {
+      is_run(lengths, next, high, rounding) and high - shortest > tolerance
+    })
+    and if next - longest <= rounding {
+      any low in lengths {
+        is_run(lengths, low, next, rounding) and next - low > tolerance
+      }
+    }
+}
+
+// From `low` up to `high`, each length is within rounding of a longer one.
+spec fn is_run(lengths: [Length], low: F64, high: F64, rounding: F64) -> Bool {
+  every length in lengths {
+    if low <= length < high {
+      any longer in lengths { length < longer and longer - length <= rounding }
+    }
   }
 }
