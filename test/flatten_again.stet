@@ -1,0 +1,27 @@
+// Times flattening solids, and then flattening the results.
+
+import polyhedra
+
+data WrongAnswer { text: Text, problem: Text }
+
+fn flatten_twice(text: Str) {
+  rough = polyhedra.build(polyhedra.parse(text))
+  start = Clock.monotonic()
+  once = rough.relax(:flat_faces)
+  between = Clock.monotonic()
+  twice = once.relax(:flat_faces)
+  (first, second) = (between - start, Clock.monotonic() - between)
+  Console.print("{text}: flattened in {first}, and again in {second}")
+
+  if second > first {
+    fail WrongAnswer { text, problem: "the second time was slower" }
+  }
+
+  for at, corner in twice.mesh.corners {
+    if not ((corner - once.mesh.corners[at]).length() <= 1e-9 * corner.length()) {
+      fail WrongAnswer { text, problem: "corner {at} moved" }
+    }
+  }
+}
+
+fn main() { flatten_twice("nP10000") }
