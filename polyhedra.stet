@@ -147,6 +147,14 @@ pub proof fn relaxes_to_a_billionth_by_default(solid: Solid, goal: Goal) {
   claim if solid.relax(goal) returns relaxed { goals.meets(relaxed.mesh, goal, 1e-9) }
 }
 
+// Flattening a flattened solid has nothing to do.
+pub proof fn flattening_again_moves_nothing(solid: Solid, first: Tolerance, second: Tolerance) {
+  claim if solid.relax(:flat_faces, first) returns once
+      and once.relax(:flat_faces, second) returns twice {
+    identical(twice.mesh, once.mesh)
+  }
+}
+
 // Returns how far the solid is from a goal, as `relax` measures it.
 pub fn Solid.deviation(self, goal: Goal) -> F64 {
   claim every tolerance: Tolerance {

@@ -24,4 +24,9 @@ fn flatten_twice(text: Str) {
   }
 }
 
-fn main() { flatten_twice("nP10000") }
+fn main() {
+  flatten_twice("nP10000")
+  for seed in ["P2000", "A2000", "Y2000", "u12I"] {
+    for steps in ["", "d", "k", "g"] { flatten_twice(steps + seed) }
+  }
+}
