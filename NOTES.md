@@ -63,6 +63,8 @@
   top. Relaxing keeps a solid turned as it was.
 - The tolerance of `relax` only decides whether it succeeds. A loose one gives the same shape in the
   same time.
+- Flattening a flattened solid moves nothing, so it's refused at a tolerance that the first
+  flattening didn't reach.
 - The same recipe and calls always give the same solid.
 
 ### Domes

@@ -255,7 +255,8 @@ test "a solid that can't be relaxed is refused, and the tolerance is a billionth
 }
 
 test "the tolerance only decides whether relaxing succeeds" {
-  solid = build(parse("gY5"))
+  rough = build(parse("gY5"))
+  solid = each(rough, rough.relax(:flat_faces))
   goal = each(Goal.all)
   relaxed = solid.relax(goal)
   reached = relaxed.deviation(goal)

@@ -38,9 +38,16 @@ pub fn relax(take mesh: Mesh, goal: Goal, tolerance: Tolerance) -> Mesh {
     }
   }
 
+  check(mesh, goal, tolerance)
+  mesh
+}
+
+// Fails unless the mesh meets the goal as it is.
+pub fn check(mesh: Mesh, goal: Goal, tolerance: Tolerance) {
+  claim if succeeds { meets(mesh, goal, tolerance) }
+
   reached = deviation(mesh, goal)
   if not (reached <= tolerance) { fail NotRelaxed { deviation: reached, tolerance } }
-  mesh
 }
 
 // Returns the smallest tolerance that the mesh meets, or infinity if there's none.

@@ -26,7 +26,7 @@ fn flatten_twice(text: Str) {
 
 fn main() {
   flatten_twice("nP10000")
-  for seed in ["P2000", "A2000", "Y2000", "u12I"] {
+  for seed in ["P8000", "A8000", "Y8000", "u24I"] {
     for steps in ["", "d", "k", "g"] { flatten_twice(steps + seed) }
   }
 }
