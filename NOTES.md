@@ -1,13 +1,7 @@
 # Notes
 
 ## Open questions about the spec
-- **What if allowing for hubs spreads a part wider than the tolerance?** Struts of one length can
-  have different bends, and so lose different amounts. In two rows of a rough `tY8`, with a radius
-  of 2500, a tolerance of 0.5 and a hub radius of 40, one part's struts end up 14 apart. Cutting
-  those alike would break rules 7 and 12, and splitting the part would make a kind's reading name
-  the wrong one. So that parts list is refused, and the struts' own lengths are still given. At
-  those sizes it happens to about a quarter of rough domes and one flat-faced dome in a thousand,
-  and wasn't seen on a sphere. With a tolerance of zero, rounding is enough to cause it.
+None.
 
 ## Rules that must always hold
 1. Every edge borders exactly two faces, so my solid has no holes and no fins.
@@ -90,6 +84,8 @@
   and its position.
 - A strut with nothing left is refused, and the lowest-numbered one is named. So that rounding
   doesn't decide, up to 1e-12 of the radius counts as nothing.
+- A part that the hubs spread wider than the tolerance is refused, even at a tolerance of zero. It
+  isn't split, since a kind's reading would then name the wrong part.
 - Two hubs meet if the gap between them is no more than 1e-12 of the radius.
 - If a parts list could be refused for several reasons, a strut with nothing left comes first, then
   hubs that meet, and then a part that's too wide. Of several such parts, the first is named.
