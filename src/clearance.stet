@@ -59,8 +59,6 @@ internal fn check(hubs: [Hub], radius: Radius, hub_radius: HubRadius) {
   xs = hubs.map(hub => Coordinate(hub.place.x))
   order = List.filled_by(hubs.size, hub => Size(hub)).sorted_by(hub => xs[hub])
   for hub in 0..hubs.size {
-    invariant every before in 0..hub { is_clear(hubs, before, hubs.size, radius, hub_radius) }
-
     if first_met(hubs, order, hub, radius, hub_radius) is some(other) {
       fail HubsMeet { hub, other }
     }

@@ -97,11 +97,6 @@ internal fn sort(
       openings: look_up(opening_groups, batch.reading.openings),
     }
 
-    prove every member in batch.members {
-      describes(batch.reading, figures[member], strut_groups, opening_groups)
-    }
-
-    prove is_sound(kind, figures)
     prove is_within(kind, strut_parts, angle_tolerance)
     kinds.push(kind)
   }

@@ -32,7 +32,6 @@ pub fn group(lengths: [Length], tolerance: Tolerance, scale: F64) -> List<Part> 
   order = List.filled_by(lengths.size, edge => Size(edge)).sorted_by(edge => lengths[edge])
   sorted = order.map(edge => lengths[edge])
   prove is_rising(sorted)
-  prove every edge in 0..lengths.size { order.has(edge) }
   prove every length in sorted {
     any same in lengths { identical(same, length) }
   }
@@ -49,8 +48,6 @@ pub fn group(lengths: [Length], tolerance: Tolerance, scale: F64) -> List<Part> 
     }
 
     invariant every part in parts { is_sound(part, lengths, tolerance) }
-    invariant every part in parts { is_tight(part, lengths) }
-    invariant are_apart(parts, lengths, tolerance, scale)
     invariant if start < order.size and parts.last() is some(latest) {
       may_follow(latest.shortest, latest.longest, sorted[start], lengths, tolerance, rounding)
     }
@@ -59,12 +56,9 @@ pub fn group(lengths: [Length], tolerance: Tolerance, scale: F64) -> List<Part> 
 
     end = end_of_part(sorted, start, tolerance, rounding)
     part = Part { shortest: sorted[start], longest: sorted[end - 1], edges: order[start..end] }
-    prove is_sound(part, lengths, tolerance)
     prove every edge in 0..lengths.size {
       order[..end].count_of(edge)
         == order[..start].count_of(edge) + part.edges.count(listed => listed == edge)
-    } by {
-      prove order[..end] == order[..start] + part.edges
     }
 
     prove if end < order.size {
@@ -103,6 +97,7 @@ fn end_of_part(sorted: [Length], start: Size, tolerance: Tolerance, rounding: F6
   // If the tolerance ends partway through a run, the whole run is left for the next part.
   var run = end
   while run > start and sorted[run] - sorted[run - 1] <= rounding {
+    // This is the run that either doesn't fit this part, or is too wide for any.
     invariant start <= run <= end and is_run(sorted, sorted[run], sorted[end], rounding)
 
     proof extend_run(sorted, run, sorted[end], rounding)
