@@ -162,6 +162,15 @@ pub proof fn flattening_again_moves_nothing(solid: Solid, first: Tolerance, seco
   }
 }
 
+// Nor does a visit to the sphere lose the flat shape.
+pub proof fn flattening_a_ball_brings_back_the_flat_shape(solid: Solid, tolerance: Tolerance) {
+  claim if solid.relax(:flat_faces, tolerance) returns once
+      and once.relax(:sphere, tolerance) returns ball
+      and ball.relax(:flat_faces, tolerance) returns twice {
+    identical(twice.mesh.corners, once.mesh.corners)
+  }
+}
+
 // Returns how far the solid is from a goal, as `relax` measures it.
 pub fn Solid.deviation(self, goal: Goal) -> F64 {
   claim every tolerance: Tolerance {

@@ -1,23 +1,23 @@
-// Times flattening solids, and then flattening the results.
+// Times flattening solids, and then flattening the results, directly or from a sphere.
 
 import polyhedra
 
 data WrongAnswer { text: Text, problem: Text }
 
-fn flatten_twice(text: Str) {
+fn flatten_again(text: Str) {
   rough = polyhedra.build(polyhedra.parse(text))
   start = Clock.monotonic()
   once = rough.relax(:flat_faces)
   between = Clock.monotonic()
-  twice = once.relax(:flat_faces)
+  again = once.relax(:flat_faces).relax(:sphere).relax(:flat_faces)
   (first, second) = (between - start, Clock.monotonic() - between)
   Console.print("{text}: flattened in {first}, and again in {second}")
 
   if second > first {
-    fail WrongAnswer { text, problem: "the second time was slower" }
+    fail WrongAnswer { text, problem: "flattening again was slower" }
   }
 
-  for at, corner in twice.mesh.corners {
+  for at, corner in again.mesh.corners {
     if not ((corner - once.mesh.corners[at]).length() <= 1e-9 * corner.length()) {
       fail WrongAnswer { text, problem: "corner {at} moved" }
     }
@@ -25,8 +25,8 @@ fn flatten_twice(text: Str) {
 }
 
 fn main() {
-  flatten_twice("nP10000")
+  flatten_again("nP10000")
   for seed in ["P8000", "A8000", "Y8000", "u24I"] {
-    for steps in ["", "d", "k", "g"] { flatten_twice(steps + seed) }
+    for steps in ["", "d", "k", "g"] { flatten_again(steps + seed) }
   }
 }
