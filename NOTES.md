@@ -57,7 +57,7 @@ None.
   top. Relaxing keeps a solid turned as it was.
 - The tolerance of `relax` only decides whether it succeeds. A loose one gives the same shape in the
   same time.
-- Flattening a flattened solid moves nothing, so it's refused at a tolerance that the first
+- Flattening a solid again gets no nearer to flat, so it's refused at a tolerance that the first
   flattening didn't reach.
 - The same recipe and calls always give the same solid.
 

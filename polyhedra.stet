@@ -72,9 +72,9 @@ pub fn predict(recipe: Recipe) -> Counts fails TooLarge | NotTriangles {
 
 pub const default_max_edges = 1_000_000
 
-// `is_flattened` says that the corners are where flattening left them. Measuring couldn't tell,
-// since a ring of tiny faces is nearly flat whatever its proportions are.
-pub type Solid { pub readonly mesh: Mesh, lineage: Lineage, is_flattened: Bool }
+// Once a solid has been flattened, it keeps those corners. It has only the one flat shape, and a
+// search that starts from there can be far slower than the first.
+pub type Solid { pub readonly mesh: Mesh, lineage: Lineage, flat_corners: List<Point>? }
   claim @lineage.latest() == @mesh.counts()
 
 // Builds the connections, and a rough shape. A recipe with more than `max_edges` edges is refused
@@ -92,7 +92,7 @@ pub fn build(recipe: Recipe, max_edges: Size = default_max_edges) -> Solid
   }
 
   grown = growing.grow(recipe, max_edges)
-  Solid { mesh: grown.mesh, lineage: grown.lineage, is_flattened: false }
+  Solid { mesh: grown.mesh, lineage: grown.lineage, flat_corners: none }
 }
 
 // Traces a face back to the seed. Item i is the corner, edge or face that it grew from in the solid
@@ -130,7 +130,7 @@ pub proof fn ancestors_exist(
 
 // Returns the solid with its corners moved to meet the goal, or fails if they're still further from
 // it than the tolerance, which is a fraction of the radius. Its connections and ancestry don't
-// change. Flattening a flattened solid only measures it.
+// change. Only its first flattening has to search for the shape.
 pub fn Solid.relax(take self, goal: Goal, tolerance: Tolerance = 1e-9) -> Solid fails NotRelaxed {
   claim if succeeds { goals.meets(result.mesh, goal, tolerance) }
   claim if succeeds {
@@ -140,13 +140,13 @@ pub fn Solid.relax(take self, goal: Goal, tolerance: Tolerance = 1e-9) -> Solid 
       and identical(result.lineage, old @lineage)
   }
 
-  if goal == :flat_faces and @is_flattened {
-    relaxing.check(@mesh, goal, tolerance)
-    return self
+  Solid { mesh, lineage, flat_corners } = take self
+  relaxed = relaxing.relax(mesh, goal, tolerance, flat_corners)
+  Solid {
+    flat_corners: if goal == :flat_faces { relaxed.corners } else { flat_corners },
+    mesh: relaxed,
+    lineage,
   }
-
-  Solid { mesh, lineage, .. } = take self
-  Solid { mesh: relaxing.relax(mesh, goal, tolerance), lineage, is_flattened: goal == :flat_faces }
 }
 
 // A caller who names no tolerance gets the one that README.md gives.

@@ -22,7 +22,13 @@ NotRelaxed is Shown {
   }
 }
 
-pub fn relax(take mesh: Mesh, goal: Goal, tolerance: Tolerance) -> Mesh {
+// `flat_corners` are the canonical form's, if an earlier call found them.
+pub fn relax(
+  take mesh: Mesh,
+  goal: Goal,
+  tolerance: Tolerance,
+  flat_corners: List<Point>? = none,
+) -> Mesh {
   claim if succeeds { meets(result, goal, tolerance) }
   claim if succeeds {
     result.edges == old mesh.edges and result.faces == old mesh.faces
@@ -31,23 +37,16 @@ pub fn relax(take mesh: Mesh, goal: Goal, tolerance: Tolerance) -> Mesh {
   claim if succeeds { result.corners.size == old mesh.corners.size }
 
   match goal {
-    :flat_faces => mesh.move_corners(canonical_corners(mesh))
+    :flat_faces => mesh.move_corners(flat_corners else canonical_corners(mesh))
     :sphere => {
       round_off(edit mesh)
       open_folds(edit mesh)
     }
   }
 
-  check(mesh, goal, tolerance)
-  mesh
-}
-
-// Fails unless the mesh meets the goal as it is.
-pub fn check(mesh: Mesh, goal: Goal, tolerance: Tolerance) {
-  claim if succeeds { meets(mesh, goal, tolerance) }
-
   reached = deviation(mesh, goal)
   if not (reached <= tolerance) { fail NotRelaxed { deviation: reached, tolerance } }
+  mesh
 }
 
 // Returns the smallest tolerance that the mesh meets, or infinity if there's none.
