@@ -10,31 +10,23 @@ None.
 4. A recipe that's too large is refused before anything is built, and one that fits is never refused
    for its size.
 5. If I'm told that a shape is relaxed, it really is within my tolerance.
-6. Every face can be traced, one step at a time, to the part of the seed that it grew from.
-7. Every strut is on the parts list exactly once, among struts whose lengths are within my
-   tolerance.
+6. Every face can be traced, one step at a time, to the corner, edge or face of the seed that it
+   grew from.
+7. Every strut, hub and panel is on its list exactly once, and no group of lengths or openings is
+   wider than my tolerance. Pieces that differ only by rounding are listed together, unless my
+   tolerance is too small to cover rounding.
 8. A combined step gives me exactly the solid that its spelling does, and never its mirror image.
 9. No solid that I'm given has a face folded over its neighbors, even before I relax it.
 10. My dome is one piece with one rim. Each rim strut borders one panel, every other strut borders
     two, and hubs minus struts plus panels is one.
 11. A leveled dome has every rim hub at one height, every other hub above it, and no panel folded
     over.
-12. Every hub, strut and panel of my dome is on its list exactly once, among others whose lengths
-    and openings are within my tolerances.
-13. With no hub radius, or one of zero, every answer is measured between the hubs' centers, and none
-    is refused for its hubs.
-14. When I allow for hubs, I'm never given a strut whose length is zero or less.
-15. An opening is more than 180° exactly when its corner turns inward, seen from the center.
-16. When I allow for hubs, I'm never given lengths for a dome in which two hubs' centers are within
-    twice the hub radius.
-17. Pieces that differ only by rounding are listed together, unless my tolerance is too small to
-    cover rounding, and no group is wider than my tolerance.
+12. An opening is more than 180° exactly when its corner turns inward, seen from the center.
+13. When I allow for hubs, I'm never given lengths if a strut's would be zero or less, or if two
+    hubs' centers are within twice the hub radius.
 
 ## Other rules
 - A "twist" is one of four steps, under their usual names: gyro, snub, propeller and whirl.
-- A recipe is "oversized" if it would have more than a million edges, or the caller's own limit.
-- Of the many shapes with flat faces, relaxing picks the canonical one, whose edges all touch the
-  unit sphere.
 - Relaxing to a sphere moves each corner straight out, and doesn't even out struts, so that a dome
   has the lengths that published tables give. So a ball can have dents, as `u4T` and `kI` do, and a
   lopsided one can have tiny struts. At a radius of a meter, those of `cP100` run from 1.3 to 63 mm,
@@ -70,22 +62,10 @@ None.
 - A panel is folded over by the same rule as a face: seen from the center, one of its sides fails to
   go counterclockwise around the mean of its corners. So is one whose rim strut crosses another, so
   a leveled rim that crosses itself is refused as a fold.
-- Leveling is refused if another hub would be exactly on the floor, or a panel exactly on the point
-  of folding. So that rounding doesn't decide, a gap of up to 1e-12 of the radius counts as none.
 - A bend is negative where a strut rises outward, as it does from a hub in a dent.
-- A corner counts as straight, and not inward, if moving its hubs by about 1e-12 of the radius would
-  make it straight as seen from the center.
-- Openings on either side of 180° share a group if the angle tolerance covers them.
 - The reading of a panel, or of a hub that isn't on the rim, starts where it sorts first: by each
   strut's part, the next strut's part and the opening between them. A member's own list of struts
   may start elsewhere.
-- Allowing for hubs takes the hub radius, divided by the cosine of the bend, off each end of a
-  strut. It only changes the parts list and the struts' own lengths, and each part keeps its struts
-  and its position.
-- A strut with nothing left is refused, and the lowest-numbered one is named. So that rounding
-  doesn't decide, up to 1e-12 of the radius counts as nothing.
-- A part that the hubs spread wider than the tolerance is refused, even at a tolerance of zero. It
-  isn't split, since a kind's reading would then name the wrong part.
-- Two hubs meet if the gap between them is no more than 1e-12 of the radius.
-- If a parts list could be refused for several reasons, a strut with nothing left comes first, then
-  hubs that meet, and then a part that's too wide. Of several such parts, the first is named.
+- So that rounding doesn't decide a tie, a gap of up to 1e-12 of the radius counts as none. Within
+  that, a hub is on the floor, a panel folds, a strut has nothing left, two hubs meet, and a corner
+  is straight as seen from the center.
