@@ -274,6 +274,48 @@ test "a dome's parts are scaled to its radius, and merge as the tolerance grows"
   expect cut_list(dome.parts(radius: 1000.0, tolerance: 10.0)) == ["60 x 348.6", "210 x 408.0"]
 }
 
+test "a rough solid isn't scaled" {
+  (text, distance, before, after) = each(
+    ("tI", "0.8685", "90 x 876.2", "90 x 1008.9"),
+    ("dT", "0.3333", "6 x 1360.8", "6 x 4082.5"),
+  )
+
+  solid = build(parse(text))
+  expect solid.mesh.corners.all(corner => corner.length().to_fixed(4) == distance)
+  expect cut_list(solid.parts(2500.0, 0.5)).join(", ") == before
+  expect cut_list(solid.relax(:sphere).parts(2500.0, 0.5)).join(", ") == after
+}
+
+test "flattening first evens out a ball" {
+  solid = build(parse("cP100"))
+  expect cut_list(solid.relax(:sphere).parts(1000.0, 0.01)).join(", ")
+    == "200 x 1.3, 400 x 22.2, 400 x 28.7, 200 x 62.8"
+  expect cut_list(solid.relax(:flat_faces).relax(:sphere).parts(1000.0, 0.01)).join(", ")
+    == "400 x 20.9, 400 x 26.2, 200 x 47.0, 200 x 62.7"
+}
+
+test "a ten-sided die has a face for each corner of its seed, and two lengths of edge" {
+  die = build(parse("dA5")).relax(:flat_faces)
+  expect die.mesh.counts() == Counts { corners: 12, edges: 20, faces: 10 }
+  expect face_kinds(die.mesh) == [(4, 10)]
+  for face in 0..10 { expect die.ancestry(face)[0] is :corner(_) }
+  expect die.parts(10.0, 0.01).map(part => "{part.edges.size} of {part.length().to_fixed(2)}")
+    == ["10 of 7.64", "10 of 20.00"]
+}
+
+test "a globe's pentagons grew from the seed's corners, and its hexagons from edges and faces" {
+  globe = build(parse("du8I")).relax(:sphere)
+  expect globe.mesh.faces.size == 642
+
+  var counts = Map<Text, Int>()
+  for index, face in globe.mesh.faces {
+    counts.increment("{face.corners.size} {kind(globe.ancestry(index)[0])}")
+  }
+
+  expect counts.map((family, count) => "{family} x{count}").sorted()
+    == ["5 corner x12", "6 edge x210", "6 face x420"]
+}
+
 test "rounding doesn't split struts that symmetry makes equal" {
   expect build(parse("sD")).relax(:flat_faces).parts().size == 1
   expect build(parse("wwD")).relax(each(Goal.all)).parts().all(part => part.edges.size % 30 == 0)

@@ -1,7 +1,8 @@
 // Domes with well-known figures, as a program that imports the package sees them.
 
 import polyhedra {
-  BrokenRim, Dome, HubRadius, Kind, NothingLeft, PartTooWide, Radius, RowsOutOfRange, Tolerance,
+  Bends, BrokenRim, Dome, HubRadius, HubsMeet, Kind, NothingLeft, PartTooWide, Radius,
+  RowsOutOfRange, Tolerance,
 }
 import /src/checks { is_near }
 import /src/samples { ball, flat }
@@ -74,12 +75,16 @@ test "a dome's parts list has only its own struts" {
   expect cut_list(flat("oC").dome(2), 1000.0) == "12 of 640.8, 16 of 828.4"
 }
 
-// For each part, the different pairs of bends that its struts have, with the smaller first.
+// The bends at a strut's two ends, with the smaller first.
+fn bend_pair(bends: Bends) -> Text {
+  [bends.from, bends.to].sorted_by(bend => bend).map(bend => bend.to_fixed(2)).join(" ")
+}
+
+// For each part, the different pairs of bends that its struts have.
 fn bend_list(dome: Dome) -> List<Text> {
   bends = dome.bends()
   dome.parts(2500.0, 0.5).map(part => {
-    pairs = part.edges.map(strut => [bends[strut].from, bends[strut].to].sorted_by(bend => bend))
-    Set.of(pairs.map(pair => "{pair[0].to_fixed(2)} {pair[1].to_fixed(2)}")).keys().join(" or ")
+    Set.of(part.edges.map(strut => bend_pair(bends[strut]))).keys().join(" or ")
   })
 }
 
@@ -184,6 +189,25 @@ test "kites are of one kind, whichever corner each starts from" {
 test "a box's rim hubs have the same struts as its others, but aren't of their kind" {
   hubs = ball("C").dome(2).hub_kinds(2500.0, 0.5)
   expect sizes(hubs) == [4, 4] and hubs.count(kind => kind.is_rim_hub()) == 1
+}
+
+// The bends of a hub's struts at that hub, from the least to the most.
+fn bends_at(dome: Dome, hub: Size) -> List<F64> {
+  bends = dome.bends()
+  dome.hubs[hub].struts
+    .map(strut => if dome.struts[strut].from == hub { bends[strut].from } else { bends[strut].to })
+    .sorted_by(bend => bend)
+}
+
+test "kinds ignore bends" {
+  dome = polyhedra.build(polyhedra.parse("u3T")).dome(3)
+  hubs = dome.hub_kinds(2500.0, 0.5)
+  expect sizes(hubs) == [9, 6, 3, 1]
+  expect hubs[0].members.has(10) and hubs[0].members.has(16)
+
+  bent = bends_at(dome, 10).map(bend => bend.to_fixed(2))
+  expect bent[0] == "-25.24" and bent[bent.size - 1] == "58.52"
+  expect bends_at(dome, 16).all(bend => is_near(bend, 0.0))
 }
 
 fn figures(kind: Kind) -> Text {
@@ -329,4 +353,43 @@ test "hubs that are clear of each other aren't refused, and a strut with nothing
 
   words = "the hubs would leave nothing of strut 0"
   expect answers(cut.level(), 138.0) == (words, words)
+}
+
+test "hubs can meet without leveling" {
+  dome = ball("jY50").dome(1)
+  expect cut_list(dome) == "100 of 865.5, 50 of 2949.6"
+  expect ((dome.hubs[1].place - dome.hubs[0].place).length() * 2500.0).to_fixed(1) == "299.1"
+  expect cut_list(dome, hub_radius: 140.0) == "100 of 581.2, 50 of 2602.9"
+  expect dome.parts(2500.0, 0.5, hub_radius: 150.0) fails HubsMeet { hub: 0, other: 1 }
+  expect dome.strut_lengths(2500.0, hub_radius: 150.0) fails HubsMeet { hub: 0, other: 1 }
+}
+
+test "equal struts with different bends are only one part if the tolerance covers their spread" {
+  dome = polyhedra.build(polyhedra.parse("u3T")).dome(1)
+  expect cut_list(dome) == "6 of 1360.8"
+
+  lengths = dome.strut_lengths(2500.0, hub_radius: 40.0)
+  struts = List.filled_by(lengths.size, at => {
+    "{lengths[at].to_fixed(1)}, bent {bend_pair(dome.bends()[at])}"
+  })
+
+  expect struts.sorted()
+    == List<Text>.filled(3, "1247.3, bent -25.24 54.74")
+      + List<Text>.filled(3, "1272.4, bent 25.24 25.24")
+  expect dome.parts(2500.0, 25.0, hub_radius: 40.0) fails PartTooWide { part: 0, spread, .. }
+    and spread.to_fixed(2) == "25.06"
+  expect dome.parts(2500.0, 26.0, hub_radius: 40.0)
+      .map(part => "{part.edges.size} of {part.length().to_fixed(1)}")
+    == ["6 of 1259.9"]
+}
+
+test "a dome is cut from the shape that its solid was last given" {
+  solid = flat("oC").relax(:sphere)
+  round = solid.dome(2)
+  expect round.height(2500.0).to_fixed(1) == "2500.0"
+  expect cut_list(round, hub_radius: 40.0) == "12 of 1430.6, 16 of 1826.8"
+
+  flattened = solid.relax(:flat_faces).dome(2)
+  expect flattened.height(2500.0).to_fixed(1) == "2706.0"
+  expect cut_list(flattened, hub_radius: 40.0) == "12 of 1517.6, 16 of 1984.5"
 }
