@@ -6,11 +6,11 @@ import ./counting {
 import ./cuts
 import ./draft { Child }
 import ./flips
+import ./folds { is_folded, open_folds }
 import ./goals { has_no_folds }
 import ./lineage { Lineage }
 import ./mesh { Counts, Mesh }
 import ./recipes { Recipe, Seed, Step }
-import ./rounding { is_folded, open_folds, round_off }
 import ./seeds
 import ./subdivide { subdivide }
 import ./twists
@@ -64,7 +64,7 @@ fn plant(seed: Seed) -> Mesh {
     :pyramid(n) => seeds.pyramid(n)
   }
 
-  round_off(edit mesh)
+  mesh.push_to_sphere()
   mesh
 }
 
@@ -184,7 +184,7 @@ fn Sprout.refine(edit self, step: Step) {
   claim @counts() == counts_after(step, (old self).counts()) and @continues(old self)
 
   @flip()
-  round_off(edit @mesh)
+  @mesh.push_to_sphere()
   Child { mesh, origins } = take draw(step, @mesh)
   @lineage.record(:drawn(origins), proof_only(mesh.counts()))
   @mesh = mesh
@@ -213,7 +213,7 @@ fn Sprout.flip(edit self) {
   claim @mesh.counts() == (old self).counts() and not @owes_dual
 
   if replace(edit @owes_dual, false) {
-    round_off(edit @mesh)
+    @mesh.push_to_sphere()
     @mesh = flips.dual(@mesh)
     open_folds(edit @mesh)
   }

@@ -1,8 +1,8 @@
 import vectors { vec3 }
 import /polyhedra
 import ./checks { is_near }
+import ./folds
 import ./mesh { Mesh }
-import ./rounding as folds
 import ./samples { ball, domes_of, each_solid, flat }
 
 // Works out where the solid's corners would go by angles, which the package doesn't use. A corner

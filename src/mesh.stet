@@ -147,6 +147,9 @@ internal fn Mesh.move_corners(edit self, take corners: List<Point>) {
   @corners = corners
 }
 
+// Moves every corner straight out to the unit sphere.
+internal fn Mesh.push_to_sphere(edit self) { @move_corners(@corners.map(onto_sphere)) }
+
 pub fn Mesh.length(self, edge: Edge) -> F64 { (@corners[edge.to] - @corners[edge.from]).length() }
 
 // The mean of a face's corners.

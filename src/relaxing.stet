@@ -2,9 +2,9 @@
 // takes nothing on trust from the moving.
 
 import ./canonical { canonical_corners }
+import ./folds { is_folded, open_folds }
 import ./goals { Goal, Plane, is_flat, is_on_sphere, lies_in, meets, touches_sphere }
 import ./mesh { Edge, Face, Mesh, Point }
-import ./rounding { is_folded, open_folds, round_off }
 
 // A distance, in the same units as the lengths that it applies to.
 pub type Tolerance = F64 where it >= 0.0 and it.is_finite()
@@ -39,7 +39,7 @@ pub fn relax(
   match goal {
     :flat_faces => mesh.move_corners(flat_corners else canonical_corners(mesh))
     :sphere => {
-      round_off(edit mesh)
+      mesh.push_to_sphere()
       open_folds(edit mesh)
     }
   }

@@ -20,7 +20,7 @@ data Grid {
   inner_edges: Size,
 }
 
-// The new corners lie in the parent's flat faces. Relaxing is what makes them round.
+// The new corners lie in the parent's flat faces. Relaxing moves them out to the sphere.
 internal fn subdivide(parent: Mesh, n: Frequency) -> Child {
   // A face has at least three sides, so this means that they're all triangles.
   proved require 2 * parent.edges.size == 3 * parent.faces.size

@@ -1,4 +1,4 @@
-// Keeps a solid's faces spread over the sphere, with none of them folded over its neighbors.
+// Finds faces that are folded over their neighbors, and opens them out.
 
 import ./canonical { canonical_corners }
 import ./goals { faces_outward, goes_around }
@@ -6,9 +6,6 @@ import ./mesh { Face, Mesh, Point, onto_sphere }
 
 // Most folds open in a few rounds, but those from a long run of cuts may take far more.
 const max_smoothing_rounds = 200
-
-// Moves every corner straight out to the unit sphere.
-internal fn round_off(edit mesh: Mesh) { mesh.move_corners(mesh.corners.map(onto_sphere)) }
 
 // Whether, seen from the origin, any side fails to go counterclockwise around the face's middle.
 internal fn is_folded(mesh: Mesh, face: Face) -> Bool {
