@@ -21,6 +21,7 @@ import ./src/rows { find_rows }
 import ./src/seeds
 import ./src/shortening
 import ./src/subdivide
+import ./src/units
 
 pub type Point = mesh.Point
 pub type Edge = mesh.Edge
@@ -34,10 +35,10 @@ pub type Seed = recipes.Seed
 pub type Step = recipes.Step
 pub type Recipe = recipes.Recipe
 pub type Goal = goals.Goal
-pub type Tolerance = relaxing.Tolerance
-pub type Radius = parts.Radius
-pub type HubRadius = shortening.HubRadius
-pub type Length = parts.Length
+pub type Tolerance = units.Tolerance
+pub type Radius = units.Radius
+pub type HubRadius = units.HubRadius
+pub type Length = units.Length
 pub type Part = parts.Part
 pub type Dome = domes.Dome
 pub type Hub = domes.Hub

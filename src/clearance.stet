@@ -1,10 +1,9 @@
 // Finds hubs that are too near each other to both be there, whether or not a strut joins them.
 
 import ./domes { Hub }
-import ./leveling { rounding }
+import ./margins { tie_margin }
 import ./mesh { Point }
-import ./parts { Radius }
-import ./shortening { HubRadius }
+import ./units { HubRadius, Radius }
 
 // `hub` is the lowest-numbered one that meets another, and `other` is the lowest-numbered one that
 // it meets.
@@ -136,7 +135,7 @@ fn first_met(
 }
 
 fn is_near(distance: F64, radius: Radius, hub_radius: HubRadius) -> Bool {
-  distance * radius - 2.0 * hub_radius <= rounding * radius
+  distance * radius - 2.0 * hub_radius <= tie_margin * radius
 }
 
 // Whether this offset along one axis keeps two hubs apart. It's squared as it is in their distance,

@@ -3,10 +3,11 @@
 import ./clearance { HubsMeet }
 import ./kinds { Figure, Kind }
 import ./leveling { NotLeveled }
+import ./margins { tie_margin }
 import ./mesh { Point }
-import ./parts { Length, Part, Radius }
-import ./relaxing { Tolerance }
-import ./shortening { HubRadius, NothingLeft, PartTooWide }
+import ./parts { Part }
+import ./shortening { NothingLeft, PartTooWide }
+import ./units { HubRadius, Length, Radius, Tolerance }
 
 // `corner` is its number in the solid's mesh. Its struts go counterclockwise, seen from outside,
 // and those of a rim hub go from one rim strut to the other.
@@ -312,7 +313,7 @@ fn Dome.opening(self, hub: Size, first: Size, second: Size) -> Length {
 // This looks along the line through the corner and the center. Symmetry can make a corner straight
 // from there, so it has to turn by more than rounding could make it.
 fn turns_inward(place: Point, from: Point, to: Point) -> Bool {
-  doubt = leveling.rounding * (from.length() + to.length()) * place.length()
+  doubt = tie_margin * (from.length() + to.length()) * place.length()
   from.cross(to).dot(place) < -doubt
 }
 

@@ -1,8 +1,8 @@
 // Sorts a dome's hubs, or its panels, into kinds that can be made alike.
 
 import ./loops { least_start, starting_at }
-import ./parts { Length, Part }
-import ./relaxing { Tolerance }
+import ./parts { Part }
+import ./units { Length, Tolerance }
 
 // A hub or a panel as it's measured, counterclockwise from outside. Opening i is the degrees
 // between strut i and the next. A rim hub has no opening after its last strut.

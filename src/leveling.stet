@@ -3,6 +3,7 @@
 import math { tau }
 import vectors { Vec2, Vec3 }
 import ./domes { Dome, Hub, Panel, Strut }
+import ./margins { tie_margin }
 import ./mesh { Point }
 
 // Each case has the number of one of the dome's hubs or panels.
@@ -17,10 +18,6 @@ NotLeveled is Shown {
     }
   }
 }
-
-// Symmetry can put a hub exactly on the floor, or two rim hubs in one place. So that rounding
-// doesn't decide those cases, a gap this small counts as none. It's a fraction of the radius.
-internal const rounding = 1e-12
 
 // Every rim hub is at one height, every other hub is above it, and no panel is folded over.
 internal spec fn stands_level(dome: Dome) -> Bool {
@@ -84,8 +81,9 @@ internal fn level(take dome: Dome) -> Dome {
     is_on_rim[hub] = true
   }
 
+  // Symmetry can put a hub exactly on the floor, so it has to clear it by more than rounding.
   for index, hub in dome.hubs {
-    if not (is_on_rim[index] or hub.place.z > floor + rounding) {
+    if not (is_on_rim[index] or hub.place.z > floor + tie_margin) {
       fail NotLeveled.hub_too_low(index)
     }
   }
@@ -116,7 +114,8 @@ fn moved_to(place: Point, floor: F64) -> Point? {
   Vec3.of(place.xy() * (after / before).sqrt(), floor)
 }
 
-// This is the rule for a solid's faces, but a side has to pass it by more than rounding.
+// This is the rule for a solid's faces. But symmetry can land two rim hubs in one place, so a side
+// has to pass it by more than rounding.
 fn is_folded(hubs: [Hub], panel: Panel) -> Bool {
   claim result or faces_outward(hubs, panel)
 
@@ -135,7 +134,7 @@ fn is_folded(hubs: [Hub], panel: Panel) -> Bool {
     from = hubs[panel.hubs[if at == 0 { size - 1 } else { at - 1 }]].place - middle
     to = hubs[hub].place - middle
     prove goes_around(hubs, panel, at) == (from.cross(to).dot(middle) > 0.0)
-    doubt = rounding * (from.length() + to.length()) * middle.length()
+    doubt = tie_margin * (from.length() + to.length()) * middle.length()
     if not (from.cross(to).dot(middle) > doubt) { return true }
   }
 

@@ -1,11 +1,7 @@
 // Groups a solid's edges by length, so that a builder can cut them in batches.
 
-import ./relaxing { Tolerance }
-
-// The upper limit only keeps lengths from overflowing.
-pub type Radius = F64 where 0.0 < it <= 1e100
-
-pub type Length = F64 where it >= 0.0 and it.is_finite()
+import ./margins { grouping_margin }
+import ./units { Length, Tolerance }
 
 // Struts that can all be cut to the same length. `edges` has their positions in the mesh's edges,
 // or in a dome's struts.
@@ -13,10 +9,6 @@ pub data Part { shortest: Length, longest: Length, edges: List<Size> }
 
 // The length to cut, which is within half the tolerance of each strut's own.
 pub fn Part.length(self) -> F64 { @shortest + (@longest - @shortest) / 2.0 }
-
-// Flattening a large, lopsided solid can leave equal struts half this far apart. It's a fraction of
-// the radius.
-const worst_rounding = 1e-9
 
 // Lengths that differ only by rounding stay together, unless no part could hold them all. `scale`
 // is how far a length can change for each radius that a corner moves, so for struts it's the
@@ -28,7 +20,7 @@ pub fn group(lengths: [Length], tolerance: Tolerance, scale: F64) -> List<Part> 
   claim are_apart(result, lengths, tolerance, scale)
 
   // A fine tolerance is meant to tell small gaps apart, so less of them is put down to rounding.
-  rounding = min(worst_rounding * scale, tolerance / 100.0)
+  margin = min(grouping_margin * scale, tolerance / 100.0)
   order = List.filled_by(lengths.size, edge => Size(edge)).sorted_by(edge => lengths[edge])
   sorted = order.map(edge => lengths[edge])
   prove is_rising(sorted)
@@ -49,12 +41,12 @@ pub fn group(lengths: [Length], tolerance: Tolerance, scale: F64) -> List<Part> 
 
     invariant every part in parts { is_sound(part, lengths, tolerance) }
     invariant if start < order.size and parts.last() is some(latest) {
-      may_follow(latest.shortest, latest.longest, sorted[start], lengths, tolerance, rounding)
+      may_follow(latest.shortest, latest.longest, sorted[start], lengths, tolerance, margin)
     }
 
     decreases order.size - start
 
-    end = end_of_part(sorted, start, tolerance, rounding)
+    end = end_of_part(sorted, start, tolerance, margin)
     part = Part { shortest: sorted[start], longest: sorted[end - 1], edges: order[start..end] }
     prove every edge in 0..lengths.size {
       order[..end].count_of(edge)
@@ -62,9 +54,9 @@ pub fn group(lengths: [Length], tolerance: Tolerance, scale: F64) -> List<Part> 
     }
 
     prove if end < order.size {
-      may_follow(part.shortest, part.longest, sorted[end], lengths, tolerance, rounding)
+      may_follow(part.shortest, part.longest, sorted[end], lengths, tolerance, margin)
     } by {
-      in_any_order(part, sorted[end], sorted, lengths, tolerance, rounding)
+      in_any_order(part, sorted[end], sorted, lengths, tolerance, margin)
     }
 
     parts.push(part)
@@ -76,11 +68,11 @@ pub fn group(lengths: [Length], tolerance: Tolerance, scale: F64) -> List<Part> 
 
 // A part is measured from its shortest strut, and not from the last one that joined, so that many
 // nearly equal lengths can't stretch it past the tolerance.
-fn end_of_part(sorted: [Length], start: Size, tolerance: Tolerance, rounding: F64) -> Size {
+fn end_of_part(sorted: [Length], start: Size, tolerance: Tolerance, margin: F64) -> Size {
   proved require start < sorted.size and is_rising(sorted)
   claim start < result <= sorted.size and sorted[result - 1] - sorted[start] <= tolerance
   claim if result < sorted.size {
-    may_follow(sorted[start], sorted[result - 1], sorted[result], sorted, tolerance, rounding)
+    may_follow(sorted[start], sorted[result - 1], sorted[result], sorted, tolerance, margin)
   }
 
   prove sorted[start] - sorted[start] <= tolerance
@@ -96,16 +88,16 @@ fn end_of_part(sorted: [Length], start: Size, tolerance: Tolerance, rounding: F6
 
   // If the tolerance ends partway through a run, the whole run is left for the next part.
   var run = end
-  while run > start and sorted[run] - sorted[run - 1] <= rounding {
+  while run > start and sorted[run] - sorted[run - 1] <= margin {
     // This is the run that either doesn't fit this part, or is too wide for any.
-    invariant start <= run <= end and is_run(sorted, sorted[run], sorted[end], rounding)
+    invariant start <= run <= end and is_run(sorted, sorted[run], sorted[end], margin)
 
-    proof extend_run(sorted, run, sorted[end], rounding)
+    proof extend_run(sorted, run, sorted[end], margin)
     run -= 1
   }
 
   prove sorted[end] - sorted[start] > tolerance
-  prove is_run(sorted, sorted[end], sorted[end], rounding)
+  prove is_run(sorted, sorted[end], sorted[end], margin)
   if sorted[end] - sorted[run] > tolerance { end } else { run }
 }
 
@@ -115,10 +107,10 @@ spec fn is_rising(lengths: [Length]) -> Bool {
   }
 }
 
-proof fn extend_run(sorted: [Length], at: Size, high: F64, rounding: F64) {
-  require is_rising(sorted), 0 < at < sorted.size, sorted[at] - sorted[at - 1] <= rounding
-  require is_run(sorted, sorted[at], high, rounding)
-  claim is_run(sorted, sorted[at - 1], high, rounding)
+proof fn extend_run(sorted: [Length], at: Size, high: F64, margin: F64) {
+  require is_rising(sorted), 0 < at < sorted.size, sorted[at] - sorted[at - 1] <= margin
+  require is_run(sorted, sorted[at], high, margin)
+  claim is_run(sorted, sorted[at - 1], high, margin)
 }
 
 // Runs don't depend on the order of the lengths.
@@ -128,7 +120,7 @@ proof fn in_any_order(
   sorted: [Length],
   lengths: [Length],
   tolerance: F64,
-  rounding: F64,
+  margin: F64,
 ) {
   require every length in sorted {
     any same in lengths { identical(same, length) }
@@ -138,15 +130,15 @@ proof fn in_any_order(
     any same in sorted { identical(same, length) }
   }
 
-  require may_follow(part.shortest, part.longest, next, sorted, tolerance, rounding)
-  claim may_follow(part.shortest, part.longest, next, lengths, tolerance, rounding)
+  require may_follow(part.shortest, part.longest, next, sorted, tolerance, margin)
+  claim may_follow(part.shortest, part.longest, next, lengths, tolerance, margin)
 
   prove every high in sorted {
-    if is_run(sorted, next, high, rounding) { is_run(lengths, next, high, rounding) }
+    if is_run(sorted, next, high, margin) { is_run(lengths, next, high, margin) }
   }
 
   prove every low in sorted {
-    if is_run(sorted, low, next, rounding) { is_run(lengths, low, next, rounding) }
+    if is_run(sorted, low, next, margin) { is_run(lengths, low, next, margin) }
   }
 }
 
@@ -171,7 +163,7 @@ pub spec fn is_tight(part: Part, lengths: [Length]) -> Bool {
 // Each part may follow the one before. A gap counts as rounding if it's within both a billionth of
 // the scale and a hundredth of the tolerance.
 pub spec fn are_apart(parts: [Part], lengths: [Length], tolerance: F64, scale: F64) -> Bool {
-  rounding = min(1e-9 * scale, tolerance / 100.0)
+  margin = min(1e-9 * scale, tolerance / 100.0)
   every at in 1..parts.size {
     may_follow(
       parts[at - 1].shortest,
@@ -179,7 +171,7 @@ pub spec fn are_apart(parts: [Part], lengths: [Length], tolerance: F64, scale: F
       parts[at].shortest,
       lengths,
       tolerance,
-      rounding,
+      margin,
     )
   }
 }
@@ -192,24 +184,24 @@ spec fn may_follow(
   next: F64,
   lengths: [Length],
   tolerance: F64,
-  rounding: F64,
+  margin: F64,
 ) -> Bool {
   longest <= next
     and (any high in lengths {
-      is_run(lengths, next, high, rounding) and high - shortest > tolerance
+      is_run(lengths, next, high, margin) and high - shortest > tolerance
     })
-    and if next - longest <= rounding {
+    and if next - longest <= margin {
       any low in lengths {
-        is_run(lengths, low, next, rounding) and next - low > tolerance
+        is_run(lengths, low, next, margin) and next - low > tolerance
       }
     }
 }
 
-// From `low` up to `high`, each length is within rounding of a longer one.
-spec fn is_run(lengths: [Length], low: F64, high: F64, rounding: F64) -> Bool {
+// From `low` up to `high`, each length is within the margin of a longer one.
+spec fn is_run(lengths: [Length], low: F64, high: F64, margin: F64) -> Bool {
   every length in lengths {
     if low <= length < high {
-      any longer in lengths { length < longer and longer - length <= rounding }
+      any longer in lengths { length < longer and longer - length <= margin }
     }
   }
 }

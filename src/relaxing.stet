@@ -5,9 +5,7 @@ import ./canonical { canonical_corners }
 import ./folds { is_folded, open_folds }
 import ./goals { Goal, Plane, is_flat, is_on_sphere, lies_in, meets, touches_sphere }
 import ./mesh { Edge, Face, Mesh, Point }
-
-// A distance, in the same units as the lengths that it applies to.
-pub type Tolerance = F64 where it >= 0.0 and it.is_finite()
+import ./units { Tolerance }
 
 // `deviation` is how far from the goal the shape ended up. It's infinite if a face was folded over.
 pub data NotRelaxed { deviation: F64, tolerance: Tolerance }

@@ -2,12 +2,9 @@
 // center, and a strut stops at its wall.
 
 import ./domes { Bends }
-import ./leveling { rounding }
-import ./parts { Length, Part, Radius }
-import ./relaxing { Tolerance }
-
-// In the same units as the dome's radius.
-pub type HubRadius = F64 where it >= 0.0 and it.is_finite()
+import ./margins { tie_margin }
+import ./parts { Part }
+import ./units { HubRadius, Length, Radius, Tolerance }
 
 // `strut` is the lowest-numbered one that its hubs would take up all of.
 pub data NothingLeft { strut: Size }
@@ -71,7 +68,7 @@ internal fn shorten(
 
     left = length - loss(bends[strut].from, hub_radius) - loss(bends[strut].to, hub_radius)
     prove identical(left, left_of(length, bends[strut], hub_radius))
-    if not (left > rounding * radius) { fail NothingLeft { strut } }
+    if not (left > tie_margin * radius) { fail NothingLeft { strut } }
     shortened.push(Length(left))
   }
 
