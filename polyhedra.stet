@@ -8,6 +8,7 @@ import ./src/cutting
 import ./src/domes
 import ./src/draft
 import ./src/goals
+import ./src/grouping
 import ./src/growing
 import ./src/kinds
 import ./src/leveling
@@ -46,7 +47,7 @@ pub type Strut = domes.Strut
 pub type Panel = domes.Panel
 pub type Bends = domes.Bends
 pub type Kind = kinds.Kind
-pub type Group = kinds.Group
+pub type Group = grouping.Group
 pub type BadNotation = notation.BadNotation
 pub type NotationProblem = notation.NotationProblem
 pub type TooLarge = counting.TooLarge
@@ -199,7 +200,7 @@ pub fn Solid.parts(self, radius: Radius = 1.0, tolerance: Tolerance = 1e-6) -> L
   claim every part in result { parts.is_tight(part, @edge_lengths(radius)) }
   claim parts.are_apart(result, @edge_lengths(radius), tolerance, radius)
 
-  parts.group(@edge_lengths(radius), tolerance, radius)
+  parts.list(@edge_lengths(radius), tolerance, radius)
 }
 
 // Counts the rows of faces, from the one on top to the one at the bottom.

@@ -1,13 +1,14 @@
 // The part of a solid that stands above a rim, as a builder sees it.
 
 import ./clearance { HubsMeet }
+import ./grouping
 import ./kinds { Figure, Kind }
 import ./leveling { NotLeveled }
 import ./margins { tie_margin }
 import ./mesh { Point }
 import ./parts { Part }
 import ./shortening { NothingLeft, PartTooWide }
-import ./units { HubRadius, Length, Radius, Tolerance }
+import ./units { Degrees, HubRadius, Length, Radius, Tolerance }
 
 // `corner` is its number in the solid's mesh. Its struts go counterclockwise, seen from outside,
 // and those of a rim hub go from one rim strut to the other.
@@ -207,8 +208,9 @@ fn Dome.center_parts(self, radius: Radius, tolerance: Tolerance) -> List<Part> {
   claim every part in result { parts.is_sound(part, @center_lengths(radius), tolerance) }
   claim every part in result { parts.is_tight(part, @center_lengths(radius)) }
   claim parts.are_apart(result, @center_lengths(radius), tolerance, radius)
+  claim identical(result, parts.list(@center_lengths(radius), tolerance, radius))
 
-  parts.group(@center_lengths(radius), tolerance, radius)
+  parts.list(@center_lengths(radius), tolerance, radius)
 }
 
 // At each end of a strut, the degrees by which it dips inward from the plane that's square to the
@@ -236,16 +238,13 @@ pub fn Dome.hub_kinds(
 ) -> List<Kind> {
   claim every hub in 0..@hubs.size { kinds.times_listed(result, hub) == 1 }
   claim every kind in result { kinds.is_sound(kind, @hub_figures(radius)) }
-  claim every kind in result {
-    kinds.is_within(kind, @center_parts(radius, tolerance), angle_tolerance)
-  }
-
-  kinds.sort(
-    @hub_figures(radius),
-    @center_parts(radius, tolerance),
+  claim kinds.are_within(
+    result,
+    parts.list(@center_lengths(radius), tolerance, radius),
     angle_tolerance,
-    @angle_scale(),
   )
+
+  @kinds_of(@hub_figures(radius), radius, tolerance, angle_tolerance)
 }
 
 // Lists the kinds of panels. Each opening is both a hub's and a panel's, so the groups are the
@@ -258,23 +257,38 @@ pub fn Dome.panel_kinds(
 ) -> List<Kind> {
   claim every panel in 0..@panels.size { kinds.times_listed(result, panel) == 1 }
   claim every kind in result { kinds.is_sound(kind, @panel_figures(radius)) }
-  claim every kind in result {
-    kinds.is_within(kind, @center_parts(radius, tolerance), angle_tolerance)
-  }
-
-  kinds.sort(
-    @panel_figures(radius),
-    @center_parts(radius, tolerance),
+  claim kinds.are_within(
+    result,
+    parts.list(@center_lengths(radius), tolerance, radius),
     angle_tolerance,
-    @angle_scale(),
   )
+
+  @kinds_of(@panel_figures(radius), radius, tolerance, angle_tolerance)
 }
 
-// The degrees by which an opening can change for each radius that a hub moves. A short strut swings
-// the furthest, so it magnifies rounding the most.
-fn Dome.angle_scale(self) -> F64 {
+// The lengths are grouped as they are for the parts list, so a strut's group is its part.
+fn Dome.kinds_of(
+  self,
+  figures: [Figure],
+  radius: Radius,
+  tolerance: Tolerance,
+  angle_tolerance: Tolerance,
+) -> List<Kind> {
+  claim every member in 0..figures.size { kinds.times_listed(result, member) == 1 }
+  claim every kind in result { kinds.is_sound(kind, figures) }
+  claim kinds.are_within(
+    result,
+    parts.list(@center_lengths(radius), tolerance, radius),
+    angle_tolerance,
+  )
+
+  openings = figures.flat_map(figure => figure.openings)
   shortest = @center_lengths(1.0).min() else panic("every dome has struts")
-  (1.0 / shortest).to_degrees()
+  kinds.sort(
+    figures,
+    grouping.of_lengths(@center_lengths(radius), tolerance, radius).groups,
+    grouping.of_openings(openings, angle_tolerance, shortest).groups,
+  )
 }
 
 fn Dome.hub_figures(self, radius: Radius) -> List<Figure> {
@@ -304,10 +318,10 @@ fn Dome.panel_figures(self, radius: Radius) -> List<Figure> {
 }
 
 // The degrees across a panel's corner, which goes counterclockwise from one strut to the other.
-fn Dome.opening(self, hub: Size, first: Size, second: Size) -> Length {
+fn Dome.opening(self, hub: Size, first: Size, second: Size) -> Degrees {
   (from, to) = (@away_from(hub, @struts[first]), @away_from(hub, @struts[second]))
   between = degrees_between(from, to)
-  Length(if turns_inward(@hubs[hub].place, from, to) { 360.0 - between } else { between })
+  Degrees(if turns_inward(@hubs[hub].place, from, to) { 360.0 - between } else { between })
 }
 
 // This looks along the line through the corner and the center. Symmetry can make a corner straight

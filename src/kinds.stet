@@ -1,19 +1,13 @@
 // Sorts a dome's hubs, or its panels, into kinds that can be made alike.
 
+import ./grouping { Group }
 import ./loops { least_start, starting_at }
 import ./parts { Part }
-import ./units { Length, Tolerance }
+import ./units { Degrees, Length }
 
 // A hub or a panel as it's measured, counterclockwise from outside. Opening i is the degrees
 // between strut i and the next. A rim hub has no opening after its last strut.
-internal data Figure { lengths: List<Length>, openings: List<Length> }
-
-// Lengths, or openings, that are all made alike. `index` counts the groups from the smallest, so
-// for a strut it's the position of its part in the parts list.
-pub data Group { index: Size, least: F64, most: F64 }
-
-// The length or the angle to make.
-pub fn Group.middle(self) -> F64 { @least + (@most - @least) / 2.0 }
+internal data Figure { lengths: List<Length>, openings: List<Degrees> }
 
 // Hubs or panels that read the same, counterclockwise from outside. Opening i comes between strut i
 // and the next.
@@ -47,7 +41,7 @@ spec fn fits(figure: Figure, struts: [Group], openings: [Group], start: Int) -> 
     and lie_in(figure.openings, openings, start)
 }
 
-spec fn lie_in(values: [Length], groups: [Group], start: Int) -> Bool {
+spec fn lie_in(values: [F64], groups: [Group], start: Int) -> Bool {
   values.size == groups.size and every at, group in groups {
     values.get(if start + at < values.size { start + at } else { start + at - values.size })
         is some(value)
@@ -55,32 +49,33 @@ spec fn lie_in(values: [Length], groups: [Group], start: Int) -> Bool {
   }
 }
 
-// Each of the kind's struts is one of these parts, and each group of openings spans no more than
-// the tolerance.
-internal spec fn is_within(kind: Kind, strut_parts: [Part], angle_tolerance: F64) -> Bool {
-  (every strut in kind.struts {
-    strut_parts.get(strut.index) is some(part)
-      and strut.least == part.shortest
-      and strut.most == part.longest
-  }) and (every opening in kind.openings { opening.most - opening.least <= angle_tolerance })
+// Each of a kind's struts is one of these parts, and each group of openings spans no more than the
+// tolerance.
+internal spec fn are_within(kinds: [Kind], strut_parts: [Part], angle_tolerance: F64) -> Bool {
+  every kind in kinds {
+    (every strut in kind.struts {
+      strut_parts.get(strut.index) is some(part)
+        and strut.least == part.shortest
+        and strut.most == part.longest
+    }) and (every opening in kind.openings { opening.most - opening.least <= angle_tolerance })
+  }
 }
 
-// Kinds with more members come first, and then those with the lowest-numbered member.
-internal fn sort(
-  figures: [Figure],
-  strut_parts: [Part],
-  angle_tolerance: Tolerance,
-  angle_scale: F64,
-) -> List<Kind> {
+// Each of these groups is one of `all`.
+spec fn are_among(groups: [Group], all: [Group]) -> Bool {
+  every group in groups {
+    any other in all { identical(group, other) }
+  }
+}
+
+// Every length and opening of the figures has to lie in one of the groups. Kinds with more members
+// come first, and then those with the lowest-numbered member.
+internal fn sort(figures: [Figure], strut_groups: [Group], opening_groups: [Group]) -> List<Kind> {
   claim every member in 0..figures.size { times_listed(result, member) == 1 }
   claim every kind in result { is_sound(kind, figures) }
-  claim every kind in result { is_within(kind, strut_parts, angle_tolerance) }
-
-  strut_groups = groups_of(strut_parts)
-  opening_groups = groups_of(
-    parts.group(figures.flat_map(figure => figure.openings), angle_tolerance, angle_scale)
-  )
-  prove every group in opening_groups { group.most - group.least <= angle_tolerance }
+  claim every kind in result {
+    are_among(kind.struts, strut_groups) and are_among(kind.openings, opening_groups)
+  }
 
   readings = figures.map(figure => read_figure(figure, strut_groups, opening_groups))
   var kinds = List<Kind>()
@@ -91,14 +86,11 @@ internal fn sort(
         == batches[..at].sum(done => done.members.count(listed => listed == member))
     }
 
-    kind = Kind {
+    kinds.push(Kind {
       members: batch.members,
       struts: look_up(strut_groups, batch.reading.struts),
       openings: look_up(opening_groups, batch.reading.openings),
-    }
-
-    prove is_within(kind, strut_parts, angle_tolerance)
-    kinds.push(kind)
+    })
   }
 
   kinds
@@ -136,14 +128,6 @@ fn gather(readings: [Reading]) -> List<Batch> {
   batches
 }
 
-fn groups_of(all: [Part]) -> List<Group> {
-  List.filled_by(all.size, index => Group {
-    index,
-    least: all[index].shortest,
-    most: all[index].longest,
-  })
-}
-
 fn find_group(groups: [Group], value: F64) -> Size {
   index = groups.partition_point(group => group.most < value)
   if not (groups[index].least <= value <= groups[index].most) {
@@ -155,9 +139,7 @@ fn find_group(groups: [Group], value: F64) -> Size {
 
 fn look_up(groups: [Group], indexes: [Size]) -> List<Group> {
   claim identical(result, looked_up(groups, indexes))
-  claim every group in result {
-    any other in groups { identical(group, other) }
-  }
+  claim are_among(result, groups)
 
   indexes.map(index => groups[index])
 }

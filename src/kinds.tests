@@ -1,13 +1,19 @@
 import ./checks { looks_inward }
 import ./domes { Dome }
+import ./grouping { Grouping, group_values }
 import ./samples { ball, domes_of, each_solid }
+import ./units { Tolerance }
 
 fn figure(lengths: [F64], openings: [F64]) -> Figure {
-  Figure { lengths: lengths.map(it => Length(it)), openings: openings.map(it => Length(it)) }
+  Figure { lengths: lengths.map(it => Length(it)), openings: openings.map(it => Degrees(it)) }
 }
 
 fn kinds_of(figures: [Figure], tolerance: Tolerance = 0.0) -> List<Kind> {
-  sort(figures, parts.group(figures.flat_map(it => it.lengths), tolerance, 1.0), tolerance, 1.0)
+  sort(
+    figures,
+    group_values(figures.flat_map(it => it.lengths), tolerance, 1e-9).groups,
+    group_values(figures.flat_map(it => it.openings), tolerance, 1e-9).groups,
+  )
 }
 
 fn members_of(figures: [Figure]) -> List<List<Size>> { kinds_of(figures).map(kind => kind.members) }
@@ -45,7 +51,7 @@ test "what's made is halfway across the whole group, and not just the kind's own
 
 // A slow model, from the rules' own words. It takes each opening from a panel's corner, and finds a
 // hub's order from the panels around it.
-data Corner { hub: Size, panel: Size, arriving: Size, leaving: Size, degrees: Length }
+data Corner { hub: Size, panel: Size, arriving: Size, leaving: Size, degrees: Degrees }
 
 fn corners_of(dome: Dome) -> List<Corner> {
   var corners = List<Corner>()
@@ -57,7 +63,7 @@ fn corners_of(dome: Dome) -> List<Corner> {
       on = dome.hubs[panel.hubs[(at + 1) % size]].place - dome.hubs[hub].place
       (a, b) = (back / back.length(), on / on.length())
       between = 2.0 * (a - b).length().atan2((a + b).length()).to_degrees()
-      degrees = Length(if looks_inward(dome, panel, at) { 360.0 - between } else { between })
+      degrees = Degrees(if looks_inward(dome, panel, at) { 360.0 - between } else { between })
       corners.push(Corner {
         hub,
         panel: index,
@@ -71,11 +77,11 @@ fn corners_of(dome: Dome) -> List<Corner> {
   corners
 }
 
-// For each item, the position of the part that lists it.
-fn labels(all: [Part]) -> List<Int> {
-  var found = List.filled(all.sum(part => part.edges.size), 0)
-  for index, part in all {
-    for item in part.edges { found[item] = index }
+// For each item, the position of the list that has it.
+fn labels(lists: [List<Size>]) -> List<Int> {
+  var found = List.filled(lists.sum(items => items.size), 0)
+  for index, items in lists {
+    for item in items { found[item] = index }
   }
 
   found
@@ -87,7 +93,7 @@ fn reads_the_same(a: [Int], b: [Int]) -> Bool {
   List.filled_by(a.size / 2, at => a[2 * at..] + a[..2 * at]).any(turned => turned == b)
 }
 
-fn expect_kinds(kinds: [Kind], readings: [List<Int>], cuts: [Part], angles: [Part]) {
+fn expect_kinds(kinds: [Kind], readings: [List<Int>], cuts: [Part], angles: Grouping) {
   var expected = List<List<Size>>()
   for member, reading in readings {
     match expected.find_where(members => reads_the_same(readings[members[0]], reading)) {
@@ -108,7 +114,7 @@ fn expect_kinds(kinds: [Kind], readings: [List<Int>], cuts: [Part], angles: [Par
     expect reads_the_same(reading, readings[kind.members[0]])
     expect kind.lengths() == kind.struts.map(strut => cuts[strut.index].length())
     for at, angle in kind.angles() {
-      expect (angle - angles[kind.openings[at].index].length()).abs() < 1e-9
+      expect (angle - angles.groups[kind.openings[at].index].middle()).abs() < 1e-9
     }
   }
 }
@@ -119,9 +125,9 @@ test "the kinds are those of the slow model" {
     dome = cut.level() catch _ { cut }
     corners = corners_of(dome)
     cuts = dome.parts(2500.0, tolerance)
-    scale = (2500.0 / cuts[0].shortest).to_degrees()
-    angles = parts.group(corners.map(corner => corner.degrees), angle_tolerance, scale)
-    (part_of, group_of) = (labels(cuts), labels(angles))
+    rounding = (1e-9 * 2500.0 / cuts[0].shortest).to_degrees()
+    angles = group_values(corners.map(corner => corner.degrees), angle_tolerance, rounding)
+    (part_of, group_of) = (labels(cuts.map(part => part.edges)), labels(angles.members))
 
     var panels = List.filled(dome.panels.size, List<Int>())
     for at, corner in corners {

@@ -1,17 +1,17 @@
 fn edges_of(lengths: [Length], tolerance: Tolerance) -> List<List<Size>> {
-  group(lengths, tolerance, scale: 1.0).map(part => part.edges)
+  list(lengths, tolerance, radius: 1.0).map(part => part.edges)
 }
 
 expect edges_of([], 1.0) == []
 expect edges_of([3.0, 1.0, 3.0, 2.0, 1.0], 0.0) == [[1, 4], [3], [0, 2]]
-expect group([2.0, 1.0, 1.25], 1.0, scale: 1.0).map(part => part.length()) == [1.5]
+expect list([2.0, 1.0, 1.25], 1.0, radius: 1.0).map(part => part.length()) == [1.5]
 
 test "a run of nearly equal lengths isn't one part" {
   expect edges_of([1.0, 1.5, 2.0, 2.5, 3.0], 0.5) == [[0, 1], [2, 3], [4]]
 }
 
 test "the parts are in order, and there couldn't be fewer" (sizes: [u8], slack: u8) {
-  parts = group(sizes.map(size => Length(F64(size))), F64(slack), scale: 1.0)
+  parts = list(sizes.map(size => Length(F64(size))), F64(slack), radius: 1.0)
   expect parts.flat_map(part => part.edges).sorted() == List.filled_by(sizes.size, at => at)
   for part in parts {
     own = part.edges.map(edge => F64(sizes[edge]))
@@ -30,7 +30,7 @@ test "lengths that differ only by rounding all join a part, or all stay out" {
   expect edges_of([1.0, 2.0 - 1e-15, 2.0, 2.0 + 1e-15, 2.5], 1.0) == [[0], [1, 2, 3, 4]]
 }
 
-test "a gap isn't rounding if it's over a billionth of the scale, or a hundredth of the tolerance" {
+test "a gap isn't rounding if it's over a billionth of the radius, or a hundredth of the tolerance" {
   expect edges_of([1.0, 2.0, 2.0 + 0.9e-9], 1.0) == [[0], [1, 2]]
   expect edges_of([1.0, 2.0, 2.0 + 1.1e-9], 1.0) == [[0, 1], [2]]
   expect edges_of([0.0, 1e-10, 1.009e-10], 1e-10) == [[0], [1, 2]]

@@ -103,7 +103,7 @@ test "the parts keep their struts and their order, and have the model's lengths"
 }
 
 test "shortening may reverse a part's struts or two parts, and may use all of the tolerance" {
-  centered = parts.group([10.0, 10.25, 10.5, 12.0], 1.0, scale: 1.0)
+  centered = parts.list([10.0, 10.25, 10.5, 12.0], 1.0, radius: 1.0)
   expect remeasure(centered, [8.5, 9.0, 8.0, 7.0], 1.0) == [
     Part { shortest: 8.0, longest: 9.0, edges: [0, 1, 2] },
     Part { shortest: 7.0, longest: 7.0, edges: [3] },
