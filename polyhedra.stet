@@ -2,6 +2,7 @@
 
 pub module
 
+import ./src/angles
 import ./src/clearance
 import ./src/counting
 import ./src/cutting
@@ -16,6 +17,7 @@ import ./src/lineage { Lineage }
 import ./src/mesh
 import ./src/notation
 import ./src/parts
+import ./src/pieces
 import ./src/recipes
 import ./src/relaxing
 import ./src/rows { find_rows }
@@ -42,10 +44,10 @@ pub type HubRadius = units.HubRadius
 pub type Length = units.Length
 pub type Part = parts.Part
 pub type Dome = domes.Dome
-pub type Hub = domes.Hub
-pub type Strut = domes.Strut
-pub type Panel = domes.Panel
-pub type Bends = domes.Bends
+pub type Hub = pieces.Hub
+pub type Strut = pieces.Strut
+pub type Panel = pieces.Panel
+pub type Bends = angles.Bends
 pub type Kind = kinds.Kind
 pub type Group = grouping.Group
 pub type BadNotation = notation.BadNotation

@@ -2,8 +2,9 @@
 // would, and use none of the package's own logic.
 
 import math { pi }
-import ./domes { Dome, Panel }
+import ./domes { Dome }
 import ./mesh { Face, Mesh, Point }
+import ./pieces { Panel }
 
 // Expects one surface with no holes, fins, doubled edges or pinched corners, shaped like a ball.
 pub fn expect_closed(mesh: Mesh) {

@@ -1,8 +1,8 @@
 // Finds hubs that are too near each other to both be there, whether or not a strut joins them.
 
-import ./domes { Hub }
 import ./margins { tie_margin }
 import ./mesh { Point }
+import ./pieces { Hub }
 import ./units { HubRadius, Radius }
 
 // `hub` is the lowest-numbered one that meets another, and `other` is the lowest-numbered one that

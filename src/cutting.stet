@@ -1,8 +1,9 @@
 // Cuts the top rows from a solid, and joins them up as hubs, struts and panels.
 
-import ./domes { Dome, Hub, Panel, Strut, is_only_rim, is_rim_link }
+import ./domes { Dome, is_only_rim, is_rim_link }
 import ./loops { starting_at }
 import ./mesh { Edge, Mesh }
+import ./pieces { Hub, Panel, Strut }
 import ./rows { find_rows }
 import ./selection { Selection }
 import ./sides { Side, all_sides, sides_by_corner }

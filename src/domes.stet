@@ -1,28 +1,15 @@
 // The part of a solid that stands above a rim, as a builder sees it.
 
+import ./angles { Bends }
 import ./clearance { HubsMeet }
 import ./grouping
 import ./kinds { Figure, Kind }
 import ./leveling { NotLeveled }
-import ./margins { tie_margin }
 import ./mesh { Point }
 import ./parts { Part }
+import ./pieces { Hub, Panel, Strut }
 import ./shortening { NothingLeft, PartTooWide }
 import ./units { Degrees, HubRadius, Length, Radius, Tolerance }
-
-// `corner` is its number in the solid's mesh. Its struts go counterclockwise, seen from outside,
-// and those of a rim hub go from one rim strut to the other.
-pub data Hub { corner: Size, place: Point, struts: List<Size> }
-
-// `edge` is its number in the solid's mesh. Seen from outside, `left` is the panel on the left as
-// you go from one hub to the other. A rim strut has none on its right.
-pub data Strut { edge: Size, from: Size, to: Size, left: Size, right: Size? }
-
-pub fn Strut.is_on_rim(self) -> Bool { @right is none }
-
-// `face` is its number in the solid's mesh. The hubs go counterclockwise, seen from outside, and
-// strut i leads from hub i to the next one.
-pub data Panel { face: Size, hubs: List<Size>, struts: List<Size> }
 
 // `rim` lists the rim's hubs, counterclockwise from above.
 pub type Dome {
@@ -213,19 +200,9 @@ fn Dome.center_parts(self, radius: Radius, tolerance: Tolerance) -> List<Part> {
   parts.list(@center_lengths(radius), tolerance, radius)
 }
 
-// At each end of a strut, the degrees by which it dips inward from the plane that's square to the
-// line from the center to that hub. It's negative if the strut rises outward.
-pub data Bends { from: F64, to: F64 }
-
 // Returns the bends of each strut.
 pub fn Dome.bends(self) -> List<Bends> {
-  @struts.map(strut => {
-    (from, to) = (@hubs[strut.from].place, @hubs[strut.to].place)
-    Bends {
-      from: 90.0 - degrees_between(-from, to - from),
-      to: 90.0 - degrees_between(-to, from - to),
-    }
-  })
+  @struts.map(strut => angles.bends(@hubs[strut.from].place, @hubs[strut.to].place))
 }
 
 // Lists the kinds of hubs. Their struts are measured between the hubs' centers and grouped as
@@ -319,21 +296,13 @@ fn Dome.panel_figures(self, radius: Radius) -> List<Figure> {
 
 // The degrees across a panel's corner, which goes counterclockwise from one strut to the other.
 fn Dome.opening(self, hub: Size, first: Size, second: Size) -> Degrees {
-  (from, to) = (@away_from(hub, @struts[first]), @away_from(hub, @struts[second]))
-  between = degrees_between(from, to)
-  Degrees(if turns_inward(@hubs[hub].place, from, to) { 360.0 - between } else { between })
-}
-
-// This looks along the line through the corner and the center. Symmetry can make a corner straight
-// from there, so it has to turn by more than rounding could make it.
-fn turns_inward(place: Point, from: Point, to: Point) -> Bool {
-  doubt = tie_margin * (from.length() + to.length()) * place.length()
-  from.cross(to).dot(place) < -doubt
+  angles.opening(
+    @hubs[hub].place,
+    @away_from(hub, @struts[first]),
+    @away_from(hub, @struts[second]),
+  )
 }
 
 fn Dome.away_from(self, hub: Size, strut: Strut) -> Point {
   @hubs[if strut.from == hub { strut.to } else { strut.from }].place - @hubs[hub].place
 }
-
-// Unlike an arc cosine, this stays accurate near 0 and 180.
-fn degrees_between(a: Point, b: Point) -> F64 { a.cross(b).length().atan2(a.dot(b)).to_degrees() }

@@ -2,9 +2,10 @@
 
 import math { tau }
 import vectors { Vec2, Vec3 }
-import ./domes { Dome, Hub, Panel, Strut }
+import ./domes { Dome }
 import ./margins { tie_margin }
 import ./mesh { Point }
+import ./pieces { Hub, Panel, Strut }
 
 // Each case has the number of one of the dome's hubs or panels.
 pub type NotLeveled = hub_out_of_reach(Size) | hub_too_low(Size) | panel_folds(Size)

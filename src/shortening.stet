@@ -1,7 +1,7 @@
 // Takes off each strut what its hubs take up. A hub is a pipe that stands along the line from the
 // center, and a strut stops at its wall.
 
-import ./domes { Bends }
+import ./angles { Bends }
 import ./margins { tie_margin }
 import ./parts { Part }
 import ./units { HubRadius, Length, Radius, Tolerance }
