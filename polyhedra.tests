@@ -147,11 +147,34 @@ test "the combined steps give their well-known faces" {
 }
 
 fn elements(mesh: Mesh) -> List<Element> {
-  var all = List<Element>()
-  for index in 0..mesh.corners.size { all.push(:corner(index)) }
-  for index in 0..mesh.edges.size { all.push(:edge(index)) }
-  for index in 0..mesh.faces.size { all.push(:face(index)) }
-  all
+  List.filled_by(mesh.corners.size, at => Element.corner(at))
+    + List.filled_by(mesh.edges.size, at => Element.edge(at))
+    + List.filled_by(mesh.faces.size, at => Element.face(at))
+}
+
+// The twisted parents tell a step from its mirror image, and some still owe a dual or a reflection.
+test "a combined step builds exactly what the steps that it stands for do, as one stage" {
+  (letter, spelling) = each(
+    ("s", "dg"),
+    ("j", "da"),
+    ("n", "kd"),
+    ("z", "dk"),
+    ("e", "aa"),
+    ("o", "daa"),
+    ("b", "ta"),
+    ("m", "dta"),
+  )
+
+  parent = each("C", "Y5", "gT", "rsT")
+  combined = build(parse("{letter}{parent}"))
+  spelled_out = build(parse("{spelling}{parent}"))
+  expect combined.mesh == spelled_out.mesh
+
+  shared_stages = parse(parent).steps.size + 1
+  for element in elements(combined.mesh) {
+    expect combined.lineage.trace(element)
+      == spelled_out.lineage.trace(element)[..shared_stages] + [element]
+  }
 }
 
 fn kind(element: Element) -> Str {

@@ -1,6 +1,5 @@
 import ./checks { is_near }
-import ./growing { grow }
-import ./notation { parse }
+import ./samples { rough }
 import ./sides { all_sides, sides_by_corner }
 
 // Four points of a sphere are on one circle if they're in one plane.
@@ -10,7 +9,7 @@ fn are_on_one_circle(points: [Point]) -> Bool {
 }
 
 test "the points of each face, and those of each corner, are on one circle of the sphere" {
-  mesh = grow(parse(each("T", "C", "Y7", "tI", "gA5", "kwP3")), 10_000).mesh
+  mesh = rough(each("T", "C", "Y7", "tI", "gA5", "kwP3")).mesh
   sides = all_sides(mesh)
   fans = sides_by_corner(mesh, sides)
   points = touch_points(mesh, sides, fans)

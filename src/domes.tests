@@ -1,6 +1,6 @@
 import vectors { vec3 }
 import ./checks { is_near, looks_inward }
-import ./samples { ball, domes_of, each_solid }
+import ./samples { ball, domes_of, each_solid, leveled_if_possible }
 
 test "a strut is as long as its edge, and each end's bend is its own hub's" {
   solid = each_solid()
@@ -18,7 +18,7 @@ test "a strut is as long as its edge, and each end's bend is its own hub's" {
 
 test "an opening is more than 180° exactly when its corner turns inward" {
   for cut in domes_of(each_solid()) {
-    for dome in [cut, cut.level() catch _ { cut }] {
+    for dome in [cut, leveled_if_possible(cut)] {
       (hubs, panels) = (dome.hub_figures(1.0), dome.panel_figures(1.0))
       for index, panel in dome.panels {
         for at, hub in panel.hubs {

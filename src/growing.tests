@@ -1,41 +1,7 @@
 import vectors { vec3 }
 import ./checks { expect_single_cover, is_near, middle }
-import ./draft { Element }
 import ./mesh { Point }
-import ./notation { parse }
-
-fn grown(text: Str) -> Grown { grow(parse(text), 100_000) }
-
-fn elements(mesh: Mesh) -> List<Element> {
-  List.filled_by(mesh.corners.size, at => Element.corner(at))
-    + List.filled_by(mesh.edges.size, at => Element.edge(at))
-    + List.filled_by(mesh.faces.size, at => Element.face(at))
-}
-
-// The twisted parents tell a step from its mirror image, and some still owe a dual or a reflection.
-test "a combined step builds exactly what the steps that it stands for do, as one stage" {
-  (letter, spelling) = each(
-    ("s", "dg"),
-    ("j", "da"),
-    ("n", "kd"),
-    ("z", "dk"),
-    ("e", "aa"),
-    ("o", "daa"),
-    ("b", "ta"),
-    ("m", "dta"),
-  )
-
-  parent = each("C", "Y5", "gT", "rsT")
-  combined = grown("{letter}{parent}")
-  spelled_out = grown("{spelling}{parent}")
-  expect combined.mesh == spelled_out.mesh
-
-  shared_stages = parse(parent).steps.size + 1
-  for element in elements(combined.mesh) {
-    expect combined.lineage.trace(element)
-      == spelled_out.lineage.trace(element)[..shared_stages] + [element]
-  }
-}
+import ./samples { rough }
 
 // Whether the corners nearest to the top of a twisted cube lie a little counterclockwise of the
 // cube's own, seen from above. Those are on the x and y axes.
@@ -49,11 +15,11 @@ fn is_turned_counterclockwise(mesh: Mesh) -> Bool {
 
 test "each twist keeps its hand, and a reflection reverses it" {
   (letter, is_counterclockwise) = each(("g", true), ("p", true), ("w", true), ("s", false))
-  expect is_turned_counterclockwise(grown("{letter}C").mesh) == is_counterclockwise
-  expect is_turned_counterclockwise(grown("r{letter}C").mesh) != is_counterclockwise
+  expect is_turned_counterclockwise(rough("{letter}C").mesh) == is_counterclockwise
+  expect is_turned_counterclockwise(rough("r{letter}C").mesh) != is_counterclockwise
 
   // Reflecting the cube first makes no difference, since it's its own mirror image.
-  expect is_turned_counterclockwise(grown("{letter}rC").mesh) == is_counterclockwise
+  expect is_turned_counterclockwise(rough("{letter}rC").mesh) == is_counterclockwise
 }
 
 fn on_sphere(take mesh: Mesh) -> Mesh {
@@ -68,8 +34,8 @@ const sunken_parents: List<Text> = ["u2I", "du3T", "tY4", "aP5", "rdwT"]
 
 test "each step starts from its parent's corners pushed out to the sphere" {
   text = each(sunken_parents)
-  expect grown(text).mesh.corners.any(corner => corner.length() < 0.99)
-  parent = on_sphere(grown(text).mesh)
+  expect rough(text).mesh.corners.any(corner => corner.length() < 0.99)
+  parent = on_sphere(rough(text).mesh)
 
   (letter, expected) = each(
     ("k", cuts.kis(parent)),
@@ -81,24 +47,24 @@ test "each step starts from its parent's corners pushed out to the sphere" {
     ("w", twists.whirl(parent)),
   )
 
-  for at, corner in grown("{letter}{text}").mesh.corners {
+  for at, corner in rough("{letter}{text}").mesh.corners {
     expect are_near(corner, expected.mesh.corners[at])
   }
 }
 
 test "a dual's corners are the middles of the faces, once those are pushed out to the sphere" {
   text = each("u2I", "tY4", "aP5")
-  parent = on_sphere(grown(text).mesh)
-  for at, corner in grown("d{text}").mesh.corners {
+  parent = on_sphere(rough(text).mesh)
+  for at, corner in rough("d{text}").mesh.corners {
     expect are_near(corner, middle(parent, parent.faces[at]))
   }
 }
 
 test "a reflection only changes the sign of y, and u1 changes nothing" {
   text = each(sunken_parents)
-  mirrored = grown(text).mesh.corners.map(corner => vec3(corner.x, -corner.y, corner.z))
-  for at, corner in grown("r{text}").mesh.corners { expect are_near(corner, mirrored[at]) }
-  expect grown("u1u2I").mesh == grown("u2I").mesh
+  mirrored = rough(text).mesh.corners.map(corner => vec3(corner.x, -corner.y, corner.z))
+  for at, corner in rough("r{text}").mesh.corners { expect are_near(corner, mirrored[at]) }
+  expect rough("u1u2I").mesh == rough("u2I").mesh
 }
 
 test "every seed starts on the sphere, with a corner or the middle of a face on top" {
@@ -113,7 +79,7 @@ test "every seed starts on the sphere, with a corner or the middle of a face on 
     ("A7", false),
   )
 
-  mesh = grown(text).mesh
+  mesh = rough(text).mesh
   top = vec3(0.0, 0.0, 1.0)
   expect mesh.corners.all(corner => is_near(corner.length(), 1.0))
   expect mesh.corners.any(corner => are_near(corner, top)) == has_corner_on_top
@@ -123,10 +89,10 @@ test "every seed starts on the sphere, with a corner or the middle of a face on 
 
 test "a step that folds thin faces opens them out again" {
   text = each("dtwO", "dttgA7", "twcY40")
-  expect_single_cover(grown(text).mesh)
+  expect_single_cover(rough(text).mesh)
 }
 
 test "the steps that build outward put their new corners on the sphere" {
-  mesh = grown("{each("k", "c", "g", "p", "w")}P5").mesh
+  mesh = rough("{each("k", "c", "g", "p", "w")}P5").mesh
   expect mesh.corners.all(corner => is_near(corner.length(), 1.0))
 }

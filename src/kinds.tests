@@ -1,7 +1,7 @@
 import ./checks { looks_inward }
 import ./domes { Dome }
 import ./grouping { Grouping, group_values }
-import ./samples { ball, domes_of, each_solid }
+import ./samples { ball, domes_of, each_solid, leveled_if_possible }
 import ./units { Tolerance }
 
 fn figure(lengths: [F64], openings: [F64]) -> Figure {
@@ -122,7 +122,7 @@ fn expect_kinds(kinds: [Kind], readings: [List<Int>], cuts: [Part], angles: Grou
 test "the kinds are those of the slow model" {
   (tolerance, angle_tolerance) = each((0.5, 0.1), (123.4, 7.7))
   for cut in domes_of(each_solid()) {
-    dome = cut.level() catch _ { cut }
+    dome = leveled_if_possible(cut)
     corners = corners_of(dome)
     cuts = dome.parts(2500.0, tolerance)
     rounding = (1e-9 * 2500.0 / cuts[0].shortest).to_degrees()

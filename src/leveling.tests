@@ -1,9 +1,8 @@
 import vectors { vec3 }
-import /polyhedra
 import ./checks { is_near }
 import ./folds
 import ./mesh { Mesh }
-import ./samples { ball, domes_of, each_solid, flat }
+import ./samples { ball, domes_of, each_solid, flat, rough }
 
 // Works out where the solid's corners would go by angles, which the package doesn't use. A corner
 // that can't get there isn't finite.
@@ -60,10 +59,8 @@ test "leveling moves just the rim, or is refused for the first reason that appli
   }
 }
 
-fn rough_dome(text: Str, rows: Int) -> Dome { polyhedra.build(polyhedra.parse(text)).dome(rows) }
-
 test "a rim hub that's nearer to the center than the floor is can't get there" {
-  expect level(rough_dome("tkT", 1)) fails :hub_out_of_reach(_)
+  expect level(rough("tkT").dome(1)) fails :hub_out_of_reach(_)
 }
 
 test "a hub that would be below the floor is refused" {
@@ -72,12 +69,12 @@ test "a hub that would be below the floor is refused" {
 
 test "a hub that would be exactly on the floor is refused, whichever way it's rounded" {
   dome =
-    each(rough_dome("u3kT", 4), rough_dome("u3aT", 1), rough_dome("uuT", 5), ball("geA4").dome(4))
+    each(rough("u3kT").dome(4), rough("u3aT").dome(1), rough("uuT").dome(5), ball("geA4").dome(4))
   expect level(dome) fails :hub_too_low(_)
 }
 
 test "two rim hubs that would land in one place are refused, whichever way they're rounded" {
-  dome = each(ball("wbO").dome(4), ball("ctT").dome(4), rough_dome("ctY5", 4), rough_dome("ctC", 3))
+  dome = each(ball("wbO").dome(4), ball("ctT").dome(4), rough("ctY5").dome(4), rough("ctC").dome(3))
   expect level(dome) fails :panel_folds(_)
 }
 
@@ -114,7 +111,7 @@ test "panels that would lie over each other are refused, though each one faces o
 }
 
 test "a rim may double back, so long as it doesn't cross itself" {
-  dome = level(each(rough_dome("tuT", 4), flat("pwT").dome(5)))
+  dome = level(each(rough("tuT").dome(4), flat("pwT").dome(5)))
   rim = dome.rim.map(hub => dome.hubs[hub].place.xy())
   expect List.filled_by(rim.size - 1, at => rim[at].cross(rim[at + 1])).any(turn => turn < 0.0)
 }

@@ -1,10 +1,8 @@
 import vectors { vec3 }
 import ./checks { area, edge_lengths, expect_single_cover, has_equal_edges, is_near, middle }
 import ./growing { grow }
-import ./notation { parse }
 import ./recipes { Recipe, Seed, Step }
-
-fn rough(text: Str) -> Mesh { grow(parse(text), 100_000).mesh }
+import ./samples { flat, rough }
 
 fn with_corner(take mesh: Mesh, index: Size, point: Point) -> Mesh {
   var corners = copy mesh.corners
@@ -15,7 +13,7 @@ fn with_corner(take mesh: Mesh, index: Size, point: Point) -> Mesh {
 
 test "relaxing to a sphere puts every corner on it, with no overlaps" {
   text = each("T", "tC", "du4I", "wwT", "dtwO", "kY9", "dttgA7", "twcY40", "sP100")
-  mesh = relax(rough(text), :sphere, 1e-12)
+  mesh = relax(rough(text).mesh, :sphere, 1e-12)
   expect mesh.corners.all(corner => is_near(corner.dot(corner), 1.0, 1e-12))
   expect_single_cover(mesh)
 }
@@ -29,14 +27,14 @@ test "domes have their known chord factors" {
     ("u2u2I", "0.27590 0.28547 0.31287 0.32124 0.32492"),
   )
 
-  lengths = edge_lengths(relax(rough(text), :sphere, 1e-9)).map(length => length.to_fixed(5))
+  lengths = edge_lengths(relax(rough(text).mesh, :sphere, 1e-9)).map(length => length.to_fixed(5))
   expect Set.of(lengths).keys().sorted().join(" ") == factors
 }
 
 test "a tolerance that rounding can't meet is reported, with how near the shape got" {
-  _ = relax(rough("u9I"), :sphere, 0.0) catch NotRelaxed(e) {
+  _ = relax(rough("u9I").mesh, :sphere, 0.0) catch NotRelaxed(e) {
     expect 0.0 < e.deviation < 1e-15
-    _ = relax(rough("u9I"), :sphere, e.deviation)
+    _ = relax(rough("u9I").mesh, :sphere, e.deviation)
     return
   }
 
@@ -44,19 +42,20 @@ test "a tolerance that rounding can't meet is reported, with how near the shape 
 }
 
 test "the deviation from a sphere is that of the worst corner" {
-  cube = rough("C")
+  cube = rough("C").mesh
   index = each(0..8)
   moved = with_corner(cube, index, cube.corners[index] * each(0.875, 1.125))
   expect is_near(deviation(moved, :sphere), 0.125)
 }
 
 test "a folded or broken shape meets no tolerance" {
-  cube = rough("C")
+  cube = rough("C").mesh
   point = each(cube.corners[6], cube.corners[1], vec3(0.0 / 0.0, 0.0, 0.0))
   expect deviation(with_corner(cube, 0, point), each(Goal.all)) == F64.infinity()
 }
 
-fn flat(text: Str) -> Mesh { relax(rough(text), :flat_faces, 1e-12) }
+// Small solids flatten far more exactly than the default asks.
+const fine_tolerance: Tolerance = 1e-12
 
 // Each face's corners are in its plane, every other corner is below it, and the nearest point of
 // each edge's line is on the sphere. Those points balance at the origin.
@@ -81,7 +80,10 @@ fn expect_canonical(mesh: Mesh) {
 
 test "relaxing to flat faces gives a convex solid whose edges touch the sphere" {
   expect_canonical(
-    flat(each("T", "Y4", "Y30", "P50", "kkkC", "tttT", "dtwO", "du4I", "pcA5", "rgY7"))
+    flat(
+      each("T", "Y4", "Y30", "P50", "kkkC", "tttT", "dtwO", "du4I", "pcA5", "rgY7"),
+      fine_tolerance,
+    ).mesh
   )
 }
 
@@ -97,34 +99,34 @@ const archimedean: List<Text> = [
 
 test "the Archimedean solids come out with equal edges, and their duals as fair dice" {
   text = each(archimedean)
-  expect has_equal_edges(flat(text))
+  expect has_equal_edges(flat(text, fine_tolerance).mesh)
 
-  die = flat("d{text}")
+  die = flat("d{text}", fine_tolerance).mesh
   areas = die.faces.map(face => area(die, face).length())
   expect areas.all(size => is_near(size, areas[0]))
 }
 
 test "the snub cube has its published proportions" {
   // Its edges touch a sphere whose radius is 1.24722317 edges.
-  expect is_near(1.0 / edge_lengths(flat("sC"))[0], 1.24722317, 1e-8)
+  expect is_near(1.0 / edge_lengths(flat("sC", fine_tolerance).mesh)[0], 1.24722317, 1e-8)
 }
 
 test "a solid isn't turned or mirrored as it's flattened" {
   text = each("C", "I", "aD", "P7", "Y5")
-  before = rough(text)
-  for index, corner in flat(text).corners {
+  before = rough(text).mesh
+  for index, corner in flat(text, fine_tolerance).mesh.corners {
     expect corner.normalize_or_zero().dot(before.corners[index].normalize_or_zero()) > 0.9
   }
 
-  expect is_near(flat("Y5").corners[5].xy().length(), 0.0)
-  mirrored = flat("rgD").corners
-  for index, corner in flat("gD").corners {
+  expect is_near(flat("Y5", fine_tolerance).mesh.corners[5].xy().length(), 0.0)
+  mirrored = flat("rgD", fine_tolerance).mesh.corners
+  for index, corner in flat("gD", fine_tolerance).mesh.corners {
     expect is_near((vec3(corner.x, -corner.y, corner.z) - mirrored[index]).length(), 0.0)
   }
 }
 
 test "the deviation from flat faces counts warped faces, and edges that miss the sphere" {
-  cube = flat("C")
+  cube = flat("C", fine_tolerance).mesh
   var larger = copy cube
   larger.move_corners(cube.corners.map(corner => corner * 1.25))
   expect is_near(deviation(larger, :flat_faces), 0.25)
@@ -133,12 +135,12 @@ test "the deviation from flat faces counts warped faces, and edges that miss the
   lifted = with_corner(cube, 0, cube.corners[0] + vec3(0.0, 0.0, 1e-4))
   expect is_near(warp(lifted, lifted.faces[4]), 0.25e-4)
   expect deviation(lifted, :flat_faces) >= 0.25e-4
-  expect relax(rough("gD"), :flat_faces, 0.0) fails NotRelaxed { .. }
+  expect relax(rough("gD").mesh, :flat_faces, 0.0) fails NotRelaxed { .. }
 }
 
 test "a corner counts as much below its face's plane as above it" {
   // A many-sided face hardly follows one corner, which is left (n - 3) / n as far from it.
-  drum = flat("P12")
+  drum = flat("P12", fine_tolerance).mesh
   height = each(1e-6, -1e-6)
   dented = with_corner(drum, 0, drum.corners[0] + vec3(0.0, 0.0, height))
   expect is_near(warp(dented, dented.faces[12]), 0.75e-6, 1e-12)
@@ -146,7 +148,7 @@ test "a corner counts as much below its face's plane as above it" {
 }
 
 test "an edge whose line touches the sphere beyond its end doesn't touch it" {
-  cube = flat("C")
+  cube = flat("C", fine_tolerance).mesh
   edge = cube.edges[0]
   (from, to) = (cube.corners[edge.from], cube.corners[edge.to])
   (end, fraction) = each((edge.from, 0.75), (edge.to, 0.25))
@@ -185,7 +187,7 @@ test "the deviation of a solid with any corners nudged is what a plain measure g
   goal: Goal,
   nudges: [(u8, i8, i8, i8)],
 ) {
-  var mesh = relax(rough(["P8", "Y6", "tT", "gT"][sample]), goal, 1e-9)
+  var mesh = relax(rough(["P8", "Y6", "tT", "gT"][sample]).mesh, goal, 1e-9)
   for (corner, x, y, z) in nudges.first_items(20) {
     index = Int(corner) % mesh.corners.size
     mesh = with_corner(mesh, index, mesh.corners[index] + vec3(F64(x), F64(y), F64(z)) * 1e-5)
@@ -195,14 +197,14 @@ test "the deviation of a solid with any corners nudged is what a plain measure g
 }
 
 test "relaxing to a sphere moves each corner straight out" {
-  before = rough(each("u3I", "tY4", "dgP5"))
+  before = rough(each("u3I", "tY4", "dgP5")).mesh
   for index, corner in relax(before, :sphere, 1e-9).corners {
     expect is_near((corner - before.corners[index].normalize_or_zero()).length(), 0.0)
   }
 }
 
 test "relaxing to a sphere opens a fold, and leaves the corners of the other faces where they are" {
-  dome = relax(rough("u4I"), :sphere, 1e-9)
+  dome = relax(rough("u4I").mesh, :sphere, 1e-9)
   edge = dome.edges[0]
   overshoot = dome.corners[edge.from].mix(dome.corners[edge.to], 1.25)
   folded = with_corner(dome, edge.from, overshoot)
@@ -223,7 +225,7 @@ fn expect_same_corners(a: Mesh, b: Mesh) {
 
 // No symmetry of a twisted pyramid fixes how far it's turned around its axis.
 test "flattening a flat solid again doesn't turn it" {
-  mesh = flat(each("dwY6", "pY9"))
+  mesh = flat(each("dwY6", "pY9"), fine_tolerance).mesh
   expect_same_corners(relax(mesh, :flat_faces, 1e-9), mesh)
 }
 

@@ -1,9 +1,7 @@
-import /polyhedra
 import ./checks { middle }
+import ./samples { ball, flat, rough }
 
-fn mesh_of(text: Str) -> Mesh { polyhedra.build(polyhedra.parse(text)).mesh }
-
-fn row_sizes(text: Str) -> List<Int> { find_rows(mesh_of(text)).map(row => row.size) }
+fn row_sizes(text: Str) -> List<Int> { find_rows(rough(text).mesh).map(row => row.size) }
 
 test row_sizes {
   "T"   => [3, 1]
@@ -41,14 +39,14 @@ fn plain_rows(mesh: Mesh) -> List<List<Size>> {
 
 test "rows start on the z axis and spread by corners, however the solid is shaped" {
   steps = each("", "d", "k", "t", "a", "c", "g", "rp", "w", "s", "kt", "dwk")
-  rough = polyhedra.build(polyhedra.parse(steps + each("T", "O", "P3", "A7", "Y12")))
-  for solid in [rough, rough.relax(:sphere), rough.relax(:flat_faces)] {
+  text = steps + each("T", "O", "P3", "A7", "Y12")
+  for solid in [rough(text), ball(text), flat(text)] {
     expect find_rows(solid.mesh).map(row => row.sorted()) == plain_rows(solid.mesh)
   }
 }
 
 test "the first row is on the axis even if other corners are higher" {
-  var mesh = mesh_of("u2I")
+  var mesh = rough("u2I").mesh
   rows = find_rows(mesh)
   mesh.move_corners(mesh.corners.map(point => if is_on_top(point) { point * 0.7 } else { point }))
   expect find_rows(mesh) == rows

@@ -1,19 +1,23 @@
 // Solids and domes for tests to try their rules on.
 
-import /polyhedra { BrokenRim, Dome, Solid }
+import /polyhedra { BrokenRim, Dome, Solid, Tolerance }
 
-pub fn ball(text: Str) -> Solid { polyhedra.build(polyhedra.parse(text)).relax(:sphere) }
+pub fn rough(text: Str) -> Solid { polyhedra.build(polyhedra.parse(text)) }
 
-pub fn flat(text: Str) -> Solid { polyhedra.build(polyhedra.parse(text)).relax(:flat_faces) }
+pub fn ball(text: Str) -> Solid { rough(text).relax(:sphere) }
+
+pub fn flat(text: Str, tolerance: Tolerance = 1e-9) -> Solid {
+  rough(text).relax(:flat_faces, tolerance)
+}
 
 // Runs the test once for each of many small solids, rough and relaxed.
 pub fn each_solid() -> Solid {
   steps = each("", "d", "k", "t", "a", "c", "g", "rp", "w", "s", "ga", "tk", "ec", "uk")
-  rough = polyhedra.build(polyhedra.parse(steps + each("T", "O", "P3", "A5", "Y8")))
+  text = steps + each("T", "O", "P3", "A5", "Y8")
   match each(0..3) {
-    0 => rough
-    1 => rough.relax(:sphere)
-    else => rough.relax(:flat_faces)
+    0 => rough(text)
+    1 => ball(text)
+    else => flat(text)
   }
 }
 
@@ -24,4 +28,11 @@ pub fn domes_of(solid: Solid) -> List<Dome> {
   }
 
   domes
+}
+
+// Leveling gives a dome lengths and angles that no solid has, so tests try their rules on those. A
+// dome that can't be leveled is still worth trying as it is, and leveling.tests checks the
+// refusals.
+pub fn leveled_if_possible(dome: Dome) -> Dome {
+  dome.level() catch _ { dome }
 }

@@ -3,7 +3,7 @@ import ./checks { is_near }
 import ./clearance { HubsMeet }
 import ./domes { Dome }
 import ./mesh { Point }
-import ./samples { ball, domes_of, each_solid }
+import ./samples { ball, domes_of, each_solid, leveled_if_possible }
 
 // The share of the way to the next hub at which a strut leaves this hub's pipe. It uses no angles.
 fn share_in_pipe(hub: Point, next: Point, hub_radius: F64) -> F64 {
@@ -39,7 +39,7 @@ fn each_solid_or_crowded() -> Solid {
 test "a strut runs from one pipe's wall to the other's, as in the model" {
   hub_radius = HubRadius(each(40.0, 333.0))
   for cut in domes_of(each_solid_or_crowded()) {
-    for dome in [cut, cut.level() catch _ { cut }] {
+    for dome in [cut, leveled_if_possible(cut)] {
       modeled = modeled_lengths(dome, 2500.0, hub_radius)
       gone = modeled.find_where(length => length <= 0.0)
       meeting = modeled_meeting(dome, 2500.0, hub_radius)
@@ -76,7 +76,7 @@ fn spread_of(part: Part, lengths: [F64]) -> F64 {
 test "the parts keep their struts and their order, and have the model's lengths" {
   (tolerance, hub_radius) = each((0.5, 40.0), (123.4, 333.0))
   for cut in domes_of(each_solid_or_crowded()) {
-    dome = cut.level() catch _ { cut }
+    dome = leveled_if_possible(cut)
     centered = dome.parts(2500.0, tolerance)
     modeled = modeled_lengths(dome, 2500.0, hub_radius)
     gone = modeled.find_where(length => length <= 0.0)

@@ -5,7 +5,7 @@ import polyhedra {
   RowsOutOfRange, Tolerance,
 }
 import /src/checks { is_near }
-import /src/samples { ball, flat }
+import /src/samples { ball, flat, rough }
 
 // Hubs, struts, panels and rim hubs.
 fn counts(dome: Dome) -> (Int, Int, Int, Int) {
@@ -200,7 +200,7 @@ fn bends_at(dome: Dome, hub: Size) -> List<F64> {
 }
 
 test "kinds ignore bends" {
-  dome = polyhedra.build(polyhedra.parse("u3T")).dome(3)
+  dome = rough("u3T").dome(3)
   hubs = dome.hub_kinds(2500.0, 0.5)
   expect sizes(hubs) == [9, 6, 3, 1]
   expect hubs[0].members.has(10) and hubs[0].members.has(16)
@@ -312,7 +312,7 @@ test "a parts list is refused as the struts' own lengths are" {
 }
 
 test "a part that the hubs would spread past the tolerance is refused" {
-  dome = polyhedra.build(polyhedra.parse("tY8")).dome(2)
+  dome = rough("tY8").dome(2)
   lengths = dome.strut_lengths(2500.0, hub_radius: 40.0)
   spreads = dome.parts(2500.0, 0.5).map(part => {
     own = part.edges.map(strut => lengths[strut]).sorted_by(length => length)
@@ -365,7 +365,7 @@ test "hubs can meet without leveling" {
 }
 
 test "equal struts with different bends are only one part if the tolerance covers their spread" {
-  dome = polyhedra.build(polyhedra.parse("u3T")).dome(1)
+  dome = rough("u3T").dome(1)
   expect cut_list(dome) == "6 of 1360.8"
 
   lengths = dome.strut_lengths(2500.0, hub_radius: 40.0)

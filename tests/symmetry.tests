@@ -4,7 +4,7 @@
 import math { tau }
 import polyhedra { Part, Point, Radius, Solid, Tolerance }
 import vectors { Vec3, vec2 }
-import /src/samples { ball, domes_of, flat }
+import /src/samples { ball, domes_of, flat, leveled_if_possible }
 
 // Gives a solid, and how many times it repeats around the z axis.
 fn each_symmetric() -> (Solid, Int) {
@@ -53,7 +53,7 @@ fn expect_symmetric_parts(solid: Solid, repeats: Int, radius: Radius) {
 
 fn expect_symmetric_kinds(solid: Solid, repeats: Int) {
   for cut in domes_of(solid) {
-    dome = cut.level() catch _ { cut }
+    dome = leveled_if_possible(cut)
     places = dome.hubs.map(hub => hub.place)
     hubs = twins_of(places, repeats)
     struts = twins_of(dome.struts.map(strut => places[strut.from] + places[strut.to]), repeats)
