@@ -3,6 +3,7 @@
 pub module
 
 import ./src/angles
+import ./src/canonical { canonical_corners }
 import ./src/clearance
 import ./src/counting
 import ./src/cutting
@@ -145,11 +146,16 @@ pub fn Solid.relax(take self, goal: Goal, tolerance: Tolerance = 1e-9) -> Solid 
   }
 
   Solid { mesh, lineage, flat_corners } = take self
-  relaxed = relaxing.relax(mesh, goal, tolerance, flat_corners)
-  Solid {
-    flat_corners: if goal == :flat_faces { relaxed.corners } else { flat_corners },
-    mesh: relaxed,
-    lineage,
+  match goal {
+    :sphere => Solid { mesh: relaxing.to_sphere(mesh, tolerance), lineage, flat_corners }
+    :flat_faces => {
+      corners = flat_corners else canonical_corners(mesh)
+      Solid {
+        mesh: relaxing.to_flat_faces(mesh, corners, tolerance),
+        lineage,
+        flat_corners: corners,
+      }
+    }
   }
 }
 

@@ -13,7 +13,7 @@ const max_rounds = 200
 
 // Returns the corners of the canonical form, turned to lie as the mesh does. If its features are
 // too small for floats the answer is wrong, and may not be finite, so the caller has to measure it.
-internal fn canonical_corners(mesh: Mesh) -> List<Point> {
+pub fn canonical_corners(mesh: Mesh) -> List<Point> {
   sides = all_sides(mesh)
   fans = sides_by_corner(mesh, sides)
   var points = touch_points(mesh, sides, fans)

@@ -75,6 +75,10 @@ pub fn edge_lengths(mesh: Mesh) -> List<F64> {
 
 pub fn is_near(a: F64, b: F64, tolerance: F64 = 1e-9) -> Bool { (a - b).abs() <= tolerance }
 
+pub fn expect_same_corners(a: Mesh, b: Mesh) {
+  for index, corner in a.corners { expect is_near((corner - b.corners[index]).length(), 0.0) }
+}
+
 pub fn has_equal_edges(mesh: Mesh) -> Bool {
   lengths = edge_lengths(mesh)
   lengths.all(length => is_near(length, lengths[0]))

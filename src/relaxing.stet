@@ -1,7 +1,6 @@
 // Moves a solid's corners toward a goal, and then measures whether they got there. The measuring
 // takes nothing on trust from the moving.
 
-import ./canonical { canonical_corners }
 import ./folds { is_folded, open_folds }
 import ./goals { Goal, Plane, is_flat, is_on_sphere, lies_in, meets, touches_sphere }
 import ./mesh { Edge, Face, Mesh, Point }
@@ -20,31 +19,38 @@ NotRelaxed is Shown {
   }
 }
 
-// `flat_corners` are the canonical form's, if an earlier call found them.
-pub fn relax(
-  take mesh: Mesh,
-  goal: Goal,
-  tolerance: Tolerance,
-  flat_corners: List<Point>? = none,
-) -> Mesh {
-  claim if succeeds { meets(result, goal, tolerance) }
+// Moves every corner out to the sphere, and opens any fold that this makes.
+pub fn to_sphere(take mesh: Mesh, tolerance: Tolerance) -> Mesh {
   claim if succeeds {
-    result.edges == old mesh.edges and result.faces == old mesh.faces
+    meets(result, :sphere, tolerance) and is_joined_alike(result, old mesh)
   }
 
-  claim if succeeds { result.corners.size == old mesh.corners.size }
+  mesh.push_to_sphere()
+  open_folds(edit mesh)
+  check(mesh, :sphere, tolerance)
+  mesh
+}
 
-  match goal {
-    :flat_faces => mesh.move_corners(flat_corners else canonical_corners(mesh))
-    :sphere => {
-      mesh.push_to_sphere()
-      open_folds(edit mesh)
-    }
+// Moves the corners to the places that `canonical_corners` found for them.
+pub fn to_flat_faces(take mesh: Mesh, take corners: List<Point>, tolerance: Tolerance) -> Mesh {
+  claim if succeeds {
+    meets(result, :flat_faces, tolerance) and is_joined_alike(result, old mesh)
   }
+
+  mesh.move_corners(corners)
+  check(mesh, :flat_faces, tolerance)
+  mesh
+}
+
+spec fn is_joined_alike(a: Mesh, b: Mesh) -> Bool {
+  a.corners.size == b.corners.size and a.edges == b.edges and a.faces == b.faces
+}
+
+fn check(mesh: Mesh, goal: Goal, tolerance: Tolerance) {
+  claim if succeeds { meets(mesh, goal, tolerance) }
 
   reached = deviation(mesh, goal)
   if not (reached <= tolerance) { fail NotRelaxed { deviation: reached, tolerance } }
-  mesh
 }
 
 // Returns the smallest tolerance that the mesh meets, or infinity if there's none.

@@ -1,6 +1,8 @@
 import vectors { vec3 }
-import ./checks { area, edge_lengths, expect_single_cover, has_equal_edges, is_near, middle }
-import ./growing { grow }
+import /polyhedra
+import ./checks {
+  area, edge_lengths, expect_same_corners, expect_single_cover, has_equal_edges, is_near, middle,
+}
 import ./recipes { Recipe, Seed, Step }
 import ./samples { flat, rough }
 
@@ -13,7 +15,7 @@ fn with_corner(take mesh: Mesh, index: Size, point: Point) -> Mesh {
 
 test "relaxing to a sphere puts every corner on it, with no overlaps" {
   text = each("T", "tC", "du4I", "wwT", "dtwO", "kY9", "dttgA7", "twcY40", "sP100")
-  mesh = relax(rough(text).mesh, :sphere, 1e-12)
+  mesh = rough(text).relax(:sphere, 1e-12).mesh
   expect mesh.corners.all(corner => is_near(corner.dot(corner), 1.0, 1e-12))
   expect_single_cover(mesh)
 }
@@ -27,14 +29,14 @@ test "domes have their known chord factors" {
     ("u2u2I", "0.27590 0.28547 0.31287 0.32124 0.32492"),
   )
 
-  lengths = edge_lengths(relax(rough(text).mesh, :sphere, 1e-9)).map(length => length.to_fixed(5))
+  lengths = edge_lengths(rough(text).relax(:sphere, 1e-9).mesh).map(length => length.to_fixed(5))
   expect Set.of(lengths).keys().sorted().join(" ") == factors
 }
 
 test "a tolerance that rounding can't meet is reported, with how near the shape got" {
-  _ = relax(rough("u9I").mesh, :sphere, 0.0) catch NotRelaxed(e) {
+  _ = rough("u9I").relax(:sphere, 0.0) catch NotRelaxed(e) {
     expect 0.0 < e.deviation < 1e-15
-    _ = relax(rough("u9I").mesh, :sphere, e.deviation)
+    _ = rough("u9I").relax(:sphere, e.deviation)
     return
   }
 
@@ -88,9 +90,9 @@ test "relaxing to flat faces gives a convex solid whose edges touch the sphere" 
 }
 
 test "any short recipe relaxes to either goal" (seed: Seed, steps: [Step; 2]) {
-  mesh = grow(Recipe { seed, steps }, 600).mesh catch _ { return }
-  expect_canonical(relax(mesh, :flat_faces, 1e-9))
-  expect_single_cover(relax(mesh, :sphere, 1e-9))
+  solid = polyhedra.build(Recipe { seed, steps }, 600) catch _ { return }
+  expect_canonical(solid.relax(:flat_faces, 1e-9).mesh)
+  expect_single_cover(solid.relax(:sphere, 1e-9).mesh)
 }
 
 const archimedean: List<Text> = [
@@ -135,7 +137,7 @@ test "the deviation from flat faces counts warped faces, and edges that miss the
   lifted = with_corner(cube, 0, cube.corners[0] + vec3(0.0, 0.0, 1e-4))
   expect is_near(warp(lifted, lifted.faces[4]), 0.25e-4)
   expect deviation(lifted, :flat_faces) >= 0.25e-4
-  expect relax(rough("gD").mesh, :flat_faces, 0.0) fails NotRelaxed { .. }
+  expect rough("gD").relax(:flat_faces, 0.0) fails NotRelaxed { .. }
 }
 
 test "a corner counts as much below its face's plane as above it" {
@@ -187,7 +189,7 @@ test "the deviation of a solid with any corners nudged is what a plain measure g
   goal: Goal,
   nudges: [(u8, i8, i8, i8)],
 ) {
-  var mesh = relax(rough(["P8", "Y6", "tT", "gT"][sample]).mesh, goal, 1e-9)
+  var mesh = rough(["P8", "Y6", "tT", "gT"][sample]).relax(goal, 1e-9).mesh
   for (corner, x, y, z) in nudges.first_items(20) {
     index = Int(corner) % mesh.corners.size
     mesh = with_corner(mesh, index, mesh.corners[index] + vec3(F64(x), F64(y), F64(z)) * 1e-5)
@@ -198,19 +200,19 @@ test "the deviation of a solid with any corners nudged is what a plain measure g
 
 test "relaxing to a sphere moves each corner straight out" {
   before = rough(each("u3I", "tY4", "dgP5")).mesh
-  for index, corner in relax(before, :sphere, 1e-9).corners {
+  for index, corner in to_sphere(before, 1e-9).corners {
     expect is_near((corner - before.corners[index].normalize_or_zero()).length(), 0.0)
   }
 }
 
 test "relaxing to a sphere opens a fold, and leaves the corners of the other faces where they are" {
-  dome = relax(rough("u4I").mesh, :sphere, 1e-9)
+  dome = rough("u4I").relax(:sphere, 1e-9).mesh
   edge = dome.edges[0]
   overshoot = dome.corners[edge.from].mix(dome.corners[edge.to], 1.25)
   folded = with_corner(dome, edge.from, overshoot)
   expect deviation(folded, :sphere) == F64.infinity()
 
-  opened = relax(folded, :sphere, 1e-9)
+  opened = to_sphere(folded, 1e-9)
   expect_single_cover(opened)
   for index, corner in dome.corners {
     if (corner - overshoot).length() > 0.7 {
@@ -219,29 +221,29 @@ test "relaxing to a sphere opens a fold, and leaves the corners of the other fac
   }
 }
 
-fn expect_same_corners(a: Mesh, b: Mesh) {
-  for index, corner in a.corners { expect is_near((corner - b.corners[index]).length(), 0.0) }
-}
+// The last two tests take a caller's path, on which a solid remembers its flat shape.
+// canonical.tests asks the same of a search that starts again each time.
 
-// No symmetry of a twisted pyramid fixes how far it's turned around its axis.
-test "flattening a flat solid again doesn't turn it" {
-  mesh = flat(each("dwY6", "pY9"), fine_tolerance).mesh
-  expect_same_corners(relax(mesh, :flat_faces, 1e-9), mesh)
+test "flattening a flat solid again doesn't move it" {
+  solid = flat(each("dwY6", "pY9"), fine_tolerance)
+  expect solid.relax(:flat_faces).mesh == solid.mesh
 }
 
 type Base = Int where 3 <= it <= 12
 
-// Pyramids have the least symmetry of the seeds, so they leave relaxing the most freedom.
 test "however often a solid is relaxed, each goal leaves it where it did before" (
   base: Base,
   steps: [Step; 2],
   later_goals: [Goal; 3],
 ) {
-  var mesh = grow(Recipe { seed: :pyramid(base), steps }, 600).mesh catch _ { return }
-  mesh = relax(mesh, :flat_faces, 1e-9)
-  (flattened, ball) = (copy mesh, relax(mesh, :sphere, 1e-9))
+  var solid = polyhedra.build(Recipe { seed: :pyramid(base), steps }, 600) catch _ { return }
+  solid = solid.relax(:flat_faces)
+  (flattened, ball) = (copy solid.mesh, solid.relax(:sphere).mesh)
   for goal in later_goals {
-    mesh = relax(mesh, goal, 1e-9)
-    expect_same_corners(mesh, if goal == :sphere { ball } else { flattened })
+    solid = solid.relax(goal)
+    match goal {
+      :flat_faces => expect solid.mesh == flattened
+      :sphere => expect_same_corners(solid.mesh, ball)
+    }
   }
 }
