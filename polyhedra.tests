@@ -2,6 +2,8 @@ import ./src/checks {
   collapsed, edge_lengths, expect_closed, expect_outward, expect_single_cover, face_kinds, is_near,
   middle,
 }
+import ./src/samples { rough }
+import ./src/summaries { cut_list }
 
 const small_seeds: List<Seed> = [
   :tetrahedron,
@@ -225,8 +227,7 @@ test "each ancestor is a part of the solid that the steps so far build, and has 
 }
 
 // Counts the faces that have each number of sides and each line of descent.
-fn families(text: Str) -> List<Text> {
-  solid = build(parse(text))
+fn families(solid: Solid) -> List<Text> {
   var counts = Map<Text, Int>()
   for index, face in solid.mesh.faces {
     counts.increment("{face.corners.size} {solid.ancestry(index).map(kind).join("-")}")
@@ -235,25 +236,27 @@ fn families(text: Str) -> List<Text> {
   counts.map((family, count) => "{family} x{count}").sorted()
 }
 
-expect families("C") == ["4 face x6"]
-expect families("bC") == ["4 edge-face x12", "6 corner-face x8", "8 face-face x6"]
-expect families("mC") == ["3 face-face x48"]
-expect families("sC") == ["3 corner-face x8", "3 edge-face x24", "4 face-face x6"]
-expect families("aaC") == ["3 corner-face-face x8", "4 edge-corner-face x12", "4 face-face-face x6"]
+expect families(rough("C")) == ["4 face x6"]
+expect families(rough("bC")) == ["4 edge-face x12", "6 corner-face x8", "8 face-face x6"]
+expect families(rough("mC")) == ["3 face-face x48"]
+expect families(rough("sC")) == ["3 corner-face x8", "3 edge-face x24", "4 face-face x6"]
 
-expect families("du3I")
+expect families(rough("aaC"))
+  == ["3 corner-face-face x8", "4 edge-corner-face x12", "4 face-face-face x6"]
+
+expect families(rough("du3I"))
   == ["5 corner-corner-face x12", "6 edge-corner-face x60", "6 face-corner-face x20"]
 
-expect families("ctT")
+expect families(rough("ctT"))
   == ["3 corner-face-face x4", "6 edge-edge-face x6", "6 face-edge-face x12", "6 face-face-face x4"]
 
 // A propeller's blades are drawn on its faces.
-expect families("pC") == ["4 face-face x30"]
+expect families(rough("pC")) == ["4 face-face x30"]
 
 // `d` turns a step's corners into faces, and `da` does that to its edges.
-expect families("dcC") == ["3 corner-corner-face x8", "3 face-corner-face x24"]
-expect families("dagC") == ["4 edge-edge-corner-face x36", "4 face-edge-corner-face x24"]
-expect families("dakC") == ["4 edge-edge-corner-face x12", "4 face-edge-corner-face x24"]
+expect families(rough("dcC")) == ["3 corner-corner-face x8", "3 face-corner-face x24"]
+expect families(rough("dagC")) == ["4 edge-edge-corner-face x36", "4 face-edge-corner-face x24"]
+expect families(rough("dakC")) == ["4 edge-edge-corner-face x12", "4 face-edge-corner-face x24"]
 
 test "a solid's deviation is from the goal that's asked about" {
   // A cube's edges are the root of 2/3 as far out as its corners.
@@ -278,8 +281,7 @@ test "a solid that can't be relaxed is refused, and the tolerance is a billionth
 }
 
 test "the tolerance only decides whether relaxing succeeds" {
-  rough = build(parse("gY5"))
-  solid = each(rough, rough.relax(:flat_faces))
+  solid = each(rough("gY5"), rough("gY5").relax(:flat_faces))
   goal = each(Goal.all)
   relaxed = solid.relax(goal)
   reached = relaxed.deviation(goal)
@@ -287,56 +289,44 @@ test "the tolerance only decides whether relaxing succeeds" {
   expect solid.relax(goal, tolerance: reached * 0.99) fails NotRelaxed { .. }
 }
 
-fn cut_list(parts: [Part]) -> List<Text> {
-  parts.map(part => "{part.edges.size} x {part.length().to_fixed(1)}")
-}
-
 test "a dome's parts are scaled to its radius, and merge as the tolerance grows" {
   dome = build(parse("u3I")).relax(:sphere)
-  expect cut_list(dome.parts(radius: 1000.0)) == ["60 x 348.6", "90 x 403.5", "120 x 412.4"]
-  expect cut_list(dome.parts(radius: 1000.0, tolerance: 10.0)) == ["60 x 348.6", "210 x 408.0"]
+  expect cut_list(dome.parts(radius: 1000.0)) == "60 of 348.6, 90 of 403.5, 120 of 412.4"
+  expect cut_list(dome.parts(radius: 1000.0, tolerance: 10.0)) == "60 of 348.6, 210 of 408.0"
 }
 
 test "a rough solid isn't scaled" {
   (text, distance, before, after) = each(
-    ("tI", "0.8685", "90 x 876.2", "90 x 1008.9"),
-    ("dT", "0.3333", "6 x 1360.8", "6 x 4082.5"),
+    ("tI", "0.8685", "90 of 876.2", "90 of 1008.9"),
+    ("dT", "0.3333", "6 of 1360.8", "6 of 4082.5"),
   )
 
   solid = build(parse(text))
   expect solid.mesh.corners.all(corner => corner.length().to_fixed(4) == distance)
-  expect cut_list(solid.parts(2500.0, 0.5)).join(", ") == before
-  expect cut_list(solid.relax(:sphere).parts(2500.0, 0.5)).join(", ") == after
+  expect cut_list(solid.parts(2500.0, 0.5)) == before
+  expect cut_list(solid.relax(:sphere).parts(2500.0, 0.5)) == after
 }
 
 test "flattening first evens out a ball" {
   solid = build(parse("cP100"))
-  expect cut_list(solid.relax(:sphere).parts(1000.0, 0.01)).join(", ")
-    == "200 x 1.3, 400 x 22.2, 400 x 28.7, 200 x 62.8"
-  expect cut_list(solid.relax(:flat_faces).relax(:sphere).parts(1000.0, 0.01)).join(", ")
-    == "400 x 20.9, 400 x 26.2, 200 x 47.0, 200 x 62.7"
+  expect cut_list(solid.relax(:sphere).parts(1000.0, 0.01))
+    == "200 of 1.3, 400 of 22.2, 400 of 28.7, 200 of 62.8"
+  expect cut_list(solid.relax(:flat_faces).relax(:sphere).parts(1000.0, 0.01))
+    == "400 of 20.9, 400 of 26.2, 200 of 47.0, 200 of 62.7"
 }
 
 test "a ten-sided die has a face for each corner of its seed, and two lengths of edge" {
   die = build(parse("dA5")).relax(:flat_faces)
   expect die.mesh.counts() == Counts { corners: 12, edges: 20, faces: 10 }
-  expect face_kinds(die.mesh) == [(4, 10)]
-  for face in 0..10 { expect die.ancestry(face)[0] is :corner(_) }
-  expect die.parts(10.0, 0.01).map(part => "{part.edges.size} of {part.length().to_fixed(2)}")
-    == ["10 of 7.64", "10 of 20.00"]
+  expect families(die) == ["4 corner-face x10"]
+  expect cut_list(die.parts(10.0, 0.01), places: 2) == "10 of 7.64, 10 of 20.00"
 }
 
 test "a globe's pentagons grew from the seed's corners, and its hexagons from edges and faces" {
   globe = build(parse("du8I")).relax(:sphere)
   expect globe.mesh.faces.size == 642
-
-  var counts = Map<Text, Int>()
-  for index, face in globe.mesh.faces {
-    counts.increment("{face.corners.size} {kind(globe.ancestry(index)[0])}")
-  }
-
-  expect counts.map((family, count) => "{family} x{count}").sorted()
-    == ["5 corner x12", "6 edge x210", "6 face x420"]
+  expect families(globe)
+    == ["5 corner-corner-face x12", "6 edge-corner-face x210", "6 face-corner-face x420"]
 }
 
 test "rounding doesn't split struts that symmetry makes equal" {
@@ -346,8 +336,8 @@ test "rounding doesn't split struts that symmetry makes equal" {
 
 test "a tolerance that falls exactly on a gap doesn't split identical struts" {
   cuts = build(parse("kP6")).relax(:flat_faces).parts(radius: 1000.0, tolerance: 250.0)
-  expect cut_list(cuts) == ["24 x 724.7", "18 x 1000.0", "12 x 1250.0"]
-    or cut_list(cuts) == ["24 x 724.7", "30 x 1125.0"]
+  expect cut_list(cuts) == "24 of 724.7, 18 of 1000.0, 12 of 1250.0"
+    or cut_list(cuts) == "24 of 724.7, 30 of 1125.0"
 }
 
 test "each edge's length is the distance between its corners, times the radius" {
@@ -367,16 +357,16 @@ test "by default, struts are measured at radius 1, and a part spans a millionth"
 // apart from the package, on one face of a dodecahedron.
 test "each step gives a ball the struts that its proportions call for" {
   (text, struts) = each(
-    ("kD", "60 x 6408.5, 30 x 7136.4"),
-    ("tD", "30 x 2526.0, 60 x 4087.2"),
-    ("aD", "60 x 6180.3"),
-    ("cD", "60 x 3298.3, 60 x 3709.3"),
-    ("gD", "60 x 2867.5, 30 x 3120.3, 60 x 4413.5"),
-    ("pD", "60 x 2867.5, 30 x 3120.3, 60 x 5060.5"),
-    ("wD", "60 x 2254.8, 60 x 2554.6, 60 x 2867.5, 30 x 3120.3"),
+    ("kD", "60 of 6408.5, 30 of 7136.4"),
+    ("tD", "30 of 2526.0, 60 of 4087.2"),
+    ("aD", "60 of 6180.3"),
+    ("cD", "60 of 3298.3, 60 of 3709.3"),
+    ("gD", "60 of 2867.5, 30 of 3120.3, 60 of 4413.5"),
+    ("pD", "60 of 2867.5, 30 of 3120.3, 60 of 5060.5"),
+    ("wD", "60 of 2254.8, 60 of 2554.6, 60 of 2867.5, 30 of 3120.3"),
   )
 
-  expect cut_list(build(parse(text)).relax(:sphere).parts(radius: 10_000.0)).join(", ") == struts
+  expect cut_list(build(parse(text)).relax(:sphere).parts(radius: 10_000.0)) == struts
 }
 
 test "a radius is positive, and a tolerance is finite and not negative" {

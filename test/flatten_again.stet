@@ -1,8 +1,7 @@
 // Times flattening solids, and then flattening the results, directly or from a sphere.
 
 import polyhedra
-
-data WrongAnswer { text: Text, problem: Text }
+import ./common { WrongAnswer }
 
 fn flatten_again(text: Str) {
   rough = polyhedra.build(polyhedra.parse(text))

@@ -1,6 +1,7 @@
 // Takes large solids through the package, as a program that imports it would.
 
 import polyhedra { Goal }
+import ./common { WrongAnswer }
 
 fn check(text: Str, goal: Goal) {
   recipe = polyhedra.parse(text)
@@ -22,13 +23,11 @@ fn check_runs_of_cuts(start: Text, cuts: Size) {
     recipes = recipes.flat_map(text => ["t{text}", "dt{text}"])
     for text in recipes {
       solid = polyhedra.build(polyhedra.parse(text))
-      if not solid.deviation(:sphere).is_finite() { fail BuiltWithFold { text } }
+      if not solid.deviation(:sphere).is_finite() { fail WrongAnswer { text, problem: "a fold" } }
       _ = solid.relax(:sphere)
     }
   }
 }
-
-data BuiltWithFold { text: Text }
 
 fn main() {
   check_runs_of_cuts("Y5", 7)

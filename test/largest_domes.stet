@@ -1,10 +1,7 @@
 // Cuts domes from solids of about a million edges, and makes all of their lists.
 
-import polyhedra { Dome, HubRadius, HubsMeet, Kind }
-
-data WrongAnswer { text: Text, problem: Text }
-
-fn sizes(kinds: [Kind]) -> List<Int> { kinds.map(kind => kind.members.size) }
+import polyhedra { Dome, HubRadius, HubsMeet }
+import ./common { WrongAnswer, sizes }
 
 fn cut(text: Str, rows: Int, row_count: Int) -> Dome {
   solid = polyhedra.build(polyhedra.parse(text)).relax(:sphere)

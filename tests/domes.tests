@@ -6,6 +6,8 @@ import polyhedra {
 }
 import /src/checks { is_near }
 import /src/samples { ball, flat, rough }
+import /src/summaries { cut_list }
+import /test/common { sizes }
 
 // Hubs, struts, panels and rim hubs.
 fn counts(dome: Dome) -> (Int, Int, Int, Int) {
@@ -62,17 +64,12 @@ test "a dome is measured from its lowest rim hub" {
   expect stance(ball("C").dome(1)) == "0.0 high, 0.0 out of level"
 }
 
-fn cut_list(dome: Dome, radius: Radius = 2500.0, hub_radius: HubRadius = 0.0) -> Text {
-  dome.parts(radius, 0.5, hub_radius)
-    .map(part => "{part.edges.size} of {part.length().to_fixed(1)}")
-    .join(", ")
-}
-
 test "a dome's parts list has only its own struts" {
-  expect cut_list(ball("u3I").dome(5)) == "30 of 871.5, 55 of 1008.9, 80 of 1031.0"
-  expect cut_list(ball("u2I").dome(3)) == "30 of 1366.3, 35 of 1545.1"
-  expect cut_list(flat("tI").dome(3), 1000.0) == "55 of 412.0"
-  expect cut_list(flat("oC").dome(2), 1000.0) == "12 of 640.8, 16 of 828.4"
+  expect cut_list(ball("u3I").dome(5).parts(2500.0, 0.5))
+    == "30 of 871.5, 55 of 1008.9, 80 of 1031.0"
+  expect cut_list(ball("u2I").dome(3).parts(2500.0, 0.5)) == "30 of 1366.3, 35 of 1545.1"
+  expect cut_list(flat("tI").dome(3).parts(1000.0, 0.5)) == "55 of 412.0"
+  expect cut_list(flat("oC").dome(2).parts(1000.0, 0.5)) == "12 of 640.8, 16 of 828.4"
 }
 
 // The bends at a strut's two ends, with the smaller first.
@@ -105,7 +102,7 @@ test "leveling a five-ninths dome moves its rim, and changes its struts" {
   }
 
   expect stance(leveled) == "2942.4 high, 0.0 out of level"
-  expect cut_list(leveled)
+  expect cut_list(leveled.parts(2500.0, 0.5))
     == "30 of 871.5, 15 of 1008.0, 40 of 1008.9, 10 of 1020.1, 60 of 1030.9, 10 of 1042.5"
 }
 
@@ -113,26 +110,28 @@ test "leveling changes no figure of a dome that's level already" {
   dome = each(ball("u2I").dome(3), ball("C").dome(1))
   leveled = dome.level()
   expect counts(leveled) == counts(dome) and stance(leveled) == stance(dome)
-  expect cut_list(leveled) == cut_list(dome) and bend_list(leveled) == bend_list(dome)
+  expect cut_list(leveled.parts(2500.0, 0.5)) == cut_list(dome.parts(2500.0, 0.5))
+    and bend_list(leveled) == bend_list(dome)
 }
 
 test "leveling is refused if a panel would fold over" {
   expect ball("gaT").dome(2).level() fails :panel_folds(_)
 }
 
-fn sizes(kinds: [Kind]) -> List<Int> { kinds.map(kind => kind.members.size) }
-
 // Names the parts A, B and C, from the shortest.
 fn letters(kind: Kind) -> List<Text> { kind.struts.map(part => "{Char(u8('A' + part.index))}") }
 
-fn reading(kind: Kind) -> Text {
+fn lengths(kind: Kind) -> List<Text> { kind.lengths().map(length => length.to_fixed(1)) }
+
+// Puts the kind's openings between its struts, which `names` gives as `letters` or as `lengths`.
+fn reading(kind: Kind, names: fn(Kind) -> List<Text>) -> Text {
   var words = List<Text>()
-  for at, letter in letters(kind) {
-    words.push(letter)
-    if kind.angles().get(at) is some(angle) { words.push(angle.to_fixed(2)) }
+  for at, name in names(kind) {
+    words.push(name)
+    if kind.angles().get(at) is some(angle) { words.push("{angle.to_fixed(2)}°") }
   }
 
-  words.join(" ")
+  words.join(", ")
 }
 
 test "a five-ninths dome has six kinds of hubs and two of panels, and more once it's level" {
@@ -144,7 +143,7 @@ test "a five-ninths dome has six kinds of hubs and two of panels, and more once 
   panels = dome.panel_kinds(2500.0, 0.5)
   expect sizes(panels) == [75, 30]
   expect panels.map(kind => letters(kind).join("")) == ["BCC", "AAB"]
-  expect panels[1].lengths().map(length => length.to_fixed(1)) == ["871.5", "871.5", "1008.9"]
+  expect lengths(panels[1]) == ["871.5", "871.5", "1008.9"]
 
   expect sizes(dome.level().hub_kinds(2500.0, 0.5)) == [20, 6, 5, 5, 5, 5, 5, 5, 5]
   expect sizes(dome.level().panel_kinds(2500.0, 0.5)) == [45, 30, 5, 5, 5, 5, 5, 5]
@@ -155,8 +154,8 @@ test "rim hubs that are mirror images are of different kinds" {
   hubs = each(dome, dome.level()).hub_kinds(2500.0, 0.5)
   expect hubs.map(kind => (kind.members.size, kind.struts.size, kind.is_rim_hub()))
     == [(10, 6, false), (6, 5, false), (5, 4, true), (5, 4, true)]
-  expect hubs[2..].map(reading).sorted()
-    == ["B 55.57 A 55.57 B 60.00 B", "B 60.00 B 55.57 A 55.57 B"]
+  expect hubs[2..].map(kind => reading(kind, letters)).sorted()
+    == ["B, 55.57°, A, 55.57°, B, 60.00°, B", "B, 60.00°, B, 55.57°, A, 55.57°, B"]
 }
 
 test "hubs with equal struts differ by their openings, until the tolerance covers those" {
@@ -166,7 +165,8 @@ test "hubs with equal struts differ by their openings, until the tolerance cover
 
   hubs = dome.hub_kinds(1000.0, 0.5)
   expect sizes(hubs) == [20, 10, 5, 5]
-  expect hubs[2..].map(reading).sorted() == ["A 108.00 A 120.00 A", "A 120.00 A 108.00 A"]
+  expect hubs[2..].map(kind => reading(kind, letters)).sorted()
+    == ["A, 108.00°, A, 120.00°, A", "A, 120.00°, A, 108.00°, A"]
   expect sizes(dome.hub_kinds(1000.0, 0.5, angle_tolerance: 15.0)) == [20, 10, 10]
 }
 
@@ -210,29 +210,20 @@ test "kinds ignore bends" {
   expect bends_at(dome, 16).all(bend => is_near(bend, 0.0))
 }
 
-fn figures(kind: Kind) -> Text {
-  var words = List<Text>()
-  for at, length in kind.lengths() {
-    words.push(length.to_fixed(1))
-    if kind.angles().get(at) is some(angle) { words.push("{angle.to_fixed(2)}°") }
-  }
-
-  words.join(", ")
-}
-
 test "a corner that leveling turns inward opens by more than 180°" {
   dome = flat("tI").dome(4).level()
   panels = dome.panel_kinds(2500.0, 0.5)
   expect sizes(panels) == [10, 6, 5, 5] and panels[3].members.has(15)
-  expect figures(panels[3])
+  expect reading(panels[3], lengths)
     == "803.2, 202.39°, 803.2, 72.16°, 1221.4, 102.91°, 1030.1, 102.91°, 1221.4, 72.16°"
 
-  hubs = dome.hub_kinds(2500.0, 0.5).filter(kind => figures(kind) == "803.2, 202.39°, 803.2")
+  hubs =
+    dome.hub_kinds(2500.0, 0.5).filter(kind => reading(kind, lengths) == "803.2, 202.39°, 803.2")
   expect sizes(hubs) == [5] and hubs[0].members.has(40)
 }
 
 test "a star's corners turn outward and inward by turns" {
-  expect ball("akO").dome(1).panel_kinds(2500.0, 0.5).map(figures)
+  expect ball("akO").dome(1).panel_kinds(2500.0, 0.5).map(kind => reading(kind, lengths))
     == [List.filled(4, "1333.2, 75.12°, 1333.2, 220.69°").join(", ")]
 }
 
@@ -284,15 +275,18 @@ expect "{NothingLeft { strut: 7 }}" == "the hubs would leave nothing of strut 7"
 
 test "a parts list allows for the hubs" {
   dome = ball("u3I").dome(5)
-  expect cut_list(dome, hub_radius: 40.0) == "30 of 790.3, 55 of 927.2, 80 of 949.3"
-  expect cut_list(dome, hub_radius: 0.0) == "30 of 871.5, 55 of 1008.9, 80 of 1031.0"
-  expect cut_list(flat("oC").dome(2), 1000.0, hub_radius: 30.0) == "12 of 577.5, 16 of 763.5"
-  expect cut_list(ball("C").dome(2), hub_radius: 100.0) == "12 of 2641.8"
+  expect cut_list(dome.parts(2500.0, 0.5, hub_radius: 40.0))
+    == "30 of 790.3, 55 of 927.2, 80 of 949.3"
+  expect cut_list(dome.parts(2500.0, 0.5, hub_radius: 0.0))
+    == "30 of 871.5, 55 of 1008.9, 80 of 1031.0"
+  expect cut_list(flat("oC").dome(2).parts(1000.0, 0.5, hub_radius: 30.0))
+    == "12 of 577.5, 16 of 763.5"
+  expect cut_list(ball("C").dome(2).parts(2500.0, 0.5, hub_radius: 100.0)) == "12 of 2641.8"
 }
 
 test "a leveled dome's struts are shortened as it stands, and its height and kinds aren't" {
   dome = ball("u3I").dome(5).level()
-  expect cut_list(dome, hub_radius: 40.0)
+  expect cut_list(dome.parts(2500.0, 0.5, hub_radius: 40.0))
     == "30 of 790.3, 15 of 926.4, 40 of 927.2, 10 of 938.4, 60 of 949.1, 10 of 960.7"
   expect stance(dome) == "2942.4 high, 0.0 out of level"
 
@@ -307,7 +301,8 @@ test "a leveled dome's struts are shortened as it stands, and its height and kin
 test "a parts list is refused as the struts' own lengths are" {
   dome = ball("u3I").dome(5)
   first = dome.parts(2500.0, 0.5)[0].edges.min() else panic("a part has struts")
-  expect cut_list(dome, hub_radius: 429.0) == "30 of 0.2, 55 of 132.9, 80 of 154.2"
+  expect cut_list(dome.parts(2500.0, 0.5, hub_radius: 429.0))
+    == "30 of 0.2, 55 of 132.9, 80 of 154.2"
   expect dome.parts(2500.0, 0.5, hub_radius: 430.0) fails NothingLeft { strut } and strut == first
 }
 
@@ -357,16 +352,16 @@ test "hubs that are clear of each other aren't refused, and a strut with nothing
 
 test "hubs can meet without leveling" {
   dome = ball("jY50").dome(1)
-  expect cut_list(dome) == "100 of 865.5, 50 of 2949.6"
+  expect cut_list(dome.parts(2500.0, 0.5)) == "100 of 865.5, 50 of 2949.6"
   expect ((dome.hubs[1].place - dome.hubs[0].place).length() * 2500.0).to_fixed(1) == "299.1"
-  expect cut_list(dome, hub_radius: 140.0) == "100 of 581.2, 50 of 2602.9"
+  expect cut_list(dome.parts(2500.0, 0.5, hub_radius: 140.0)) == "100 of 581.2, 50 of 2602.9"
   expect dome.parts(2500.0, 0.5, hub_radius: 150.0) fails HubsMeet { hub: 0, other: 1 }
   expect dome.strut_lengths(2500.0, hub_radius: 150.0) fails HubsMeet { hub: 0, other: 1 }
 }
 
 test "equal struts with different bends are only one part if the tolerance covers their spread" {
   dome = rough("u3T").dome(1)
-  expect cut_list(dome) == "6 of 1360.8"
+  expect cut_list(dome.parts(2500.0, 0.5)) == "6 of 1360.8"
 
   lengths = dome.strut_lengths(2500.0, hub_radius: 40.0)
   struts = List.filled_by(lengths.size, at => {
@@ -378,18 +373,16 @@ test "equal struts with different bends are only one part if the tolerance cover
       + List<Text>.filled(3, "1272.4, bent 25.24 25.24")
   expect dome.parts(2500.0, 25.0, hub_radius: 40.0) fails PartTooWide { part: 0, spread, .. }
     and spread.to_fixed(2) == "25.06"
-  expect dome.parts(2500.0, 26.0, hub_radius: 40.0)
-      .map(part => "{part.edges.size} of {part.length().to_fixed(1)}")
-    == ["6 of 1259.9"]
+  expect cut_list(dome.parts(2500.0, 26.0, hub_radius: 40.0)) == "6 of 1259.9"
 }
 
 test "a dome is cut from the shape that its solid was last given" {
   solid = flat("oC").relax(:sphere)
   round = solid.dome(2)
   expect round.height(2500.0).to_fixed(1) == "2500.0"
-  expect cut_list(round, hub_radius: 40.0) == "12 of 1430.6, 16 of 1826.8"
+  expect cut_list(round.parts(2500.0, 0.5, hub_radius: 40.0)) == "12 of 1430.6, 16 of 1826.8"
 
   flattened = solid.relax(:flat_faces).dome(2)
   expect flattened.height(2500.0).to_fixed(1) == "2706.0"
-  expect cut_list(flattened, hub_radius: 40.0) == "12 of 1517.6, 16 of 1984.5"
+  expect cut_list(flattened.parts(2500.0, 0.5, hub_radius: 40.0)) == "12 of 1517.6, 16 of 1984.5"
 }
