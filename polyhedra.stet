@@ -101,18 +101,18 @@ pub fn build(recipe: Recipe, max_edges: Size = default_max_edges) -> Solid
 }
 
 // Traces a face back to the seed. Item i is the corner, edge or face that it grew from in the solid
-// that the recipe's first i steps build. So the first is part of the seed, and the last is the
+// that the recipe's first i steps build. So the first is in the seed, and the last is the
 // face.
 pub fn Solid.ancestry(self, face: Size) -> List<Element> {
   require face < @mesh.faces.size
   claim never panics
   claim result.size == @lineage.stages.size and result.last() == :face(face)
-  claim every stage, ancestor in result { draft.is_part_of(ancestor, @lineage.stages[stage]) }
+  claim every stage, ancestor in result { draft.is_element_of(ancestor, @lineage.stages[stage]) }
 
   @lineage.trace(:face(face))
 }
 
-// Each ancestor is a part that the solid at that stage really has, if you build that too.
+// Each ancestor is an element that the solid at that stage really has, if you build that too.
 pub proof fn ancestors_exist(
   recipe: Recipe,
   start: Recipe,
@@ -126,7 +126,7 @@ pub proof fn ancestors_exist(
   require build(start, limit) returns built and identical(built, earlier)
   require face < solid.mesh.faces.size
   claim solid.ancestry(face).size == recipe.steps.size + 1
-  claim draft.is_part_of(solid.ancestry(face)[start.steps.size], earlier.mesh.counts())
+  claim draft.is_element_of(solid.ancestry(face)[start.steps.size], earlier.mesh.counts())
 
   counting.stages_agree(
     solid.lineage.stages, earlier.lineage.stages, recipe, start, start.steps.size,

@@ -1,6 +1,6 @@
 import ./src/checks {
-  collapsed, edge_lengths, expect_closed, expect_outward, expect_single_cover, face_kinds, is_near,
-  middle,
+  collapsed, edge_lengths, expect_closed, expect_outward, expect_single_cover, faces_by_sides,
+  is_near, middle,
 }
 import ./src/samples { rough }
 import ./src/summaries { cut_list }
@@ -134,7 +134,7 @@ test "a deeply folded recipe relaxes to a sphere" {
 }
 
 fn faces_of(seed: Seed, step: Step) -> List<(Int, Int)> {
-  face_kinds(build(Recipe { seed, steps: [step] }).mesh)
+  faces_by_sides(build(Recipe { seed, steps: [step] }).mesh)
 }
 
 test "the combined steps give their well-known faces" {
@@ -179,7 +179,7 @@ test "a combined step builds exactly what the steps that it stands for do, as on
   }
 }
 
-fn kind(element: Element) -> Str {
+fn case_name(element: Element) -> Str {
   match element {
     :corner(_) => "corner"
     :edge(_) => "edge"
@@ -197,7 +197,7 @@ fn direction(mesh: Mesh, element: Element) -> Point {
   point / point.length()
 }
 
-test "on a regular seed, each part comes from the nearest part of its ancestor's kind" {
+test "on a regular seed, each ancestor is the nearest of the seed's corners, edges or faces" {
   seed = each(small_seeds[..5])
   step = each(all_steps)
   parent = build(Recipe { seed }).mesh
@@ -206,21 +206,21 @@ test "on a regular seed, each part comes from the nearest part of its ancestor's
     var place = direction(child.mesh, element)
     if step == :reflect { place.y = -place.y }
     ancestor = child.lineage.trace(element)[0]
-    for rival in elements(parent).filter(other => kind(other) == kind(ancestor)) {
+    for rival in elements(parent).filter(other => case_name(other) == case_name(ancestor)) {
       expect place.dot(direction(parent, rival)) <= place.dot(direction(parent, ancestor)) + 1e-9
     }
   }
 }
 
-test "each ancestor is a part of the solid that the steps so far build, and has the same ancestry" {
+test "each ancestor is in the solid that the steps so far build, and has the same ancestry" {
   recipe = Recipe { seed: :pyramid(4), steps: [each(all_steps), :dual, each(all_steps)] }
   solid = build(recipe) catch NotTriangles(_) { return }
   for count in 0..=3 {
     earlier = build(Recipe { ..recipe, steps: recipe.steps[..count] })
-    parts = elements(earlier.mesh)
+    present = elements(earlier.mesh)
     for face in 0..solid.mesh.faces.size by 7 {
       ancestry = solid.ancestry(face)
-      expect ancestry.size == 4 and ancestry[3] == :face(face) and parts.has(ancestry[count])
+      expect ancestry.size == 4 and ancestry[3] == :face(face) and present.has(ancestry[count])
       expect earlier.lineage.trace(ancestry[count]) == ancestry[..=count]
     }
   }
@@ -230,7 +230,7 @@ test "each ancestor is a part of the solid that the steps so far build, and has 
 fn families(solid: Solid) -> List<Text> {
   var counts = Map<Text, Int>()
   for index, face in solid.mesh.faces {
-    counts.increment("{face.corners.size} {solid.ancestry(index).map(kind).join("-")}")
+    counts.increment("{face.corners.size} {solid.ancestry(index).map(case_name).join("-")}")
   }
 
   counts.map((family, count) => "{family} x{count}").sorted()

@@ -85,7 +85,7 @@ pub fn has_equal_edges(mesh: Mesh) -> Bool {
 }
 
 // Describes the faces as pairs of a number of sides and how many faces have that many.
-pub fn face_kinds(mesh: Mesh) -> List<(Int, Int)> {
+pub fn faces_by_sides(mesh: Mesh) -> List<(Int, Int)> {
   var counts = Map<Int, Int>()
   for face in mesh.faces { counts.increment(face.corners.size) }
   counts.map((sides, count) => (sides, count)).sorted()

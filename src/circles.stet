@@ -8,8 +8,8 @@
 
 import math { pi, tau }
 import vectors { Vec2, vec2, vec3 }
+import ./circle_solver { Crossing, log_radii }
 import ./mesh { Edge, Mesh, Point }
-import ./radii { Crossing, log_radii }
 import ./sides { Side }
 
 // The mesh's own shape is only used for choices that keep rounding errors small.

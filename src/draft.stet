@@ -1,4 +1,4 @@
-// A solid that a step is still drawing, with a record of where each new part came from.
+// A solid that a step is still drawing, with a record of where each new element came from.
 
 import ./mesh { Counts, Face, Mesh, Point, assemble }
 import ./sides { sides_of_face }
@@ -6,8 +6,8 @@ import ./sides { sides_of_face }
 // A corner, an edge or a face of some solid, by its position in that solid's mesh.
 pub type Element = corner(Size) | edge(Size) | face(Size)
 
-// Whether a solid with these counts has such a part.
-pub spec fn is_part_of(element: Element, counts: Counts) -> Bool {
+// Whether a solid with these counts has such an element.
+pub spec fn is_element_of(element: Element, counts: Counts) -> Bool {
   match element {
     :corner(index) => index < counts.corners
     :edge(index) => index < counts.edges
@@ -15,8 +15,8 @@ pub spec fn is_part_of(element: Element, counts: Counts) -> Bool {
   }
 }
 
-// For each part of a new solid, the part of its parent that it came from. That's the one that it
-// replaces, or else the edge or the face that it was drawn on.
+// For each element of a new solid, the element of its parent that it came from. That's the one that
+// it replaces, or else the edge or the face that it was drawn on.
 internal data Origins {
   corners: List<Element> = [],
   edges: List<Element> = [],
@@ -24,19 +24,19 @@ internal data Origins {
 }
 
 internal spec fn Origins.are_in(self, parent: Counts) -> Bool {
-  (every origin in @corners { is_part_of(origin, parent) })
-    and (every origin in @edges { is_part_of(origin, parent) })
-    and (every origin in @faces { is_part_of(origin, parent) })
+  (every origin in @corners { is_element_of(origin, parent) })
+    and (every origin in @edges { is_element_of(origin, parent) })
+    and (every origin in @faces { is_element_of(origin, parent) })
 }
 
-// Whether there's one origin for each part of a solid with these counts.
+// Whether there's one origin for each element of a solid with these counts.
 internal spec fn Origins.cover(self, child: Counts) -> Bool {
   @corners.size == child.corners and @edges.size == child.edges and @faces.size == child.faces
 }
 
 internal data Child { mesh: Mesh, origins: Origins }
 
-// Every part of the child has an origin, and the parent has that part.
+// Every element of the child has an origin, and the parent has that element.
 internal spec fn Child.descends_from(self, parent: Mesh) -> Bool {
   @origins.cover(@mesh.counts()) and @origins.are_in(parent.counts())
 }
@@ -62,7 +62,7 @@ internal fn Draft.keeping_corners(parent: Mesh) -> Draft {
 // Adds a run of corners, and returns the number of the first.
 internal fn Draft.add_corners(edit self, count: Size, make: fn(Size) -> (Element, Point)) -> Size {
   proved require every index in 0..count {
-    if make(index) returns made { is_part_of(made.0, @parent) }
+    if make(index) returns made { is_element_of(made.0, @parent) }
   }
 
   first = @corners.size
@@ -78,7 +78,7 @@ internal fn Draft.add_corners(edit self, count: Size, make: fn(Size) -> (Element
 // Sets aside numbers for a run of edges, and returns the first. The faces say where they lead.
 internal fn Draft.add_edges(edit self, count: Size, origin: fn(Size) -> Element) -> Size {
   proved require every index in 0..count {
-    if origin(index) returns element { is_part_of(element, @parent) }
+    if origin(index) returns element { is_element_of(element, @parent) }
   }
 
   first = @origins.edges.size
@@ -87,7 +87,7 @@ internal fn Draft.add_edges(edit self, count: Size, origin: fn(Size) -> Element)
 }
 
 internal fn Draft.add_face(edit self, origin: Element, take face: Face) {
-  proved require is_part_of(origin, @parent)
+  proved require is_element_of(origin, @parent)
 
   @origins.faces.push(origin)
   @faces.push(face)

@@ -1,9 +1,9 @@
-import ./checks { expect_closed, expect_outward, face_kinds, has_equal_edges }
+import ./checks { expect_closed, expect_outward, faces_by_sides, has_equal_edges }
 import ./seeds { antiprism, icosahedron, prism, pyramid }
 
 test "the duals of the cube and the icosahedron are the octahedron and the dodecahedron" {
-  expect face_kinds(dual(prism(4))) == [(3, 8)] and has_equal_edges(dual(prism(4)))
-  expect face_kinds(dual(icosahedron())) == [(5, 12)] and has_equal_edges(dual(icosahedron()))
+  expect faces_by_sides(dual(prism(4))) == [(3, 8)] and has_equal_edges(dual(prism(4)))
+  expect faces_by_sides(dual(icosahedron())) == [(5, 12)] and has_equal_edges(dual(icosahedron()))
 }
 
 test "duals and mirror images are closed and face outward" {

@@ -3,7 +3,6 @@
 import ./counting {
   NotTriangles, TooLarge, can_apply, counts_after, edges_of, predict, seed_counts, stages,
 }
-import ./cuts
 import ./draft { Child }
 import ./flips
 import ./folds { is_folded, open_folds }
@@ -12,6 +11,7 @@ import ./lineage { Lineage }
 import ./mesh { Counts, Mesh }
 import ./recipes { Recipe, Seed, Step }
 import ./seeds
+import ./straight_steps
 import ./subdivide { subdivide }
 import ./twists
 
@@ -197,10 +197,10 @@ fn draw(step: Step, parent: Mesh) -> Child {
   claim result.descends_from(parent)
 
   match step {
-    :kis => cuts.kis(parent)
-    :truncate => cuts.truncate(parent)
-    :ambo => cuts.ambo(parent)
-    :chamfer => cuts.chamfer(parent)
+    :kis => straight_steps.kis(parent)
+    :truncate => straight_steps.truncate(parent)
+    :ambo => straight_steps.ambo(parent)
+    :chamfer => straight_steps.chamfer(parent)
     :gyro => twists.gyro(parent)
     :propeller => twists.propeller(parent)
     :whirl => twists.whirl(parent)

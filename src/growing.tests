@@ -38,10 +38,10 @@ test "each step starts from its parent's corners pushed out to the sphere" {
   parent = on_sphere(rough(text).mesh)
 
   (letter, expected) = each(
-    ("k", cuts.kis(parent)),
-    ("t", cuts.truncate(parent)),
-    ("a", cuts.ambo(parent)),
-    ("c", cuts.chamfer(parent)),
+    ("k", straight_steps.kis(parent)),
+    ("t", straight_steps.truncate(parent)),
+    ("a", straight_steps.ambo(parent)),
+    ("c", straight_steps.chamfer(parent)),
     ("g", twists.gyro(parent)),
     ("p", twists.propeller(parent)),
     ("w", twists.whirl(parent)),

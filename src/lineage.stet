@@ -1,6 +1,6 @@
-// Remembers where each part of a solid came from, all the way back to its seed.
+// Remembers where each element of a solid came from, all the way back to its seed.
 
-import ./draft { Element, Origins, is_part_of }
+import ./draft { Element, Origins, is_element_of }
 import ./mesh { Counts }
 
 // A dual keeps every number, so it needs no table, and a reflection needs no entry at all.
@@ -15,11 +15,12 @@ pub type Lineage { steps: List<List<Change>>, pub readonly stages: ProofOnly<Lis
 // The counts of the solid as it is now.
 pub spec fn Lineage.latest(self) -> Counts { @stages[@stages.size - 1] }
 
-// Whether the changes can be followed back from any part of one solid to a part of the other.
+// Whether the changes can be followed back from any element of one solid to an element of the
+// other.
 spec fn leads(changes: [Change], before: Counts, after: Counts) -> Bool {
   every element: Element {
-    if is_part_of(element, after) {
-      followed_back(changes, element) is some(origin) and is_part_of(origin, before)
+    if is_element_of(element, after) {
+      followed_back(changes, element) is some(origin) and is_element_of(origin, before)
     }
   }
 }
@@ -67,24 +68,24 @@ internal fn Lineage.record(edit self, take change: Change, after: ProofOnly<Coun
   @stages = proof_only(@stages.with_item_at(last + 1, after))
 }
 
-// Returns the part of the seed that an element grew from, and then what that had become after each
-// step. The last is the element itself.
+// Returns the element of the seed that an element grew from, and then what that had become after
+// each step. The last is the element itself.
 pub fn Lineage.trace(self, element: Element) -> List<Element> {
-  proved require is_part_of(element, @latest())
+  proved require is_element_of(element, @latest())
   claim never panics
   claim result.size == @stages.size and result.last() == element
-  claim every stage, ancestor in result { is_part_of(ancestor, @stages[stage]) }
+  claim every stage, ancestor in result { is_element_of(ancestor, @stages[stage]) }
 
   var ancestors: List<Element> = [element], current = element
   for step, changes in reverse @steps {
-    invariant is_part_of(current, @stages[step])
+    invariant is_element_of(current, @stages[step])
     invariant every back, ancestor in ancestors {
-      is_part_of(ancestor, @stages[@steps.size - back])
+      is_element_of(ancestor, @stages[@steps.size - back])
     }
 
     for at, change in reverse changes {
       invariant followed_back(changes[..at], current) is some(origin)
-        and is_part_of(origin, @stages[step])
+        and is_element_of(origin, @stages[step])
 
       current = change.parent_of(current)
     }

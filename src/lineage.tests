@@ -6,7 +6,7 @@ import ./mesh { Mesh }
 import ./notation { parse }
 import ./recipes { Recipe, Seed, Step }
 
-// How many corners, edges and faces come from one part of the parent.
+// How many corners, edges and faces come from one element of the parent.
 type Heirs = (Int, Int, Int)
 
 // The heirs of a corner, of an edge, and of a face with n sides. It's none for a combined step,
@@ -42,8 +42,8 @@ fn contacts(mesh: Mesh) -> List<(Element, Element)> {
   pairs
 }
 
-// Builds the recipe with and without its last step. Each part of the parent has to have its own
-// share of heirs, and parts that touch have to come from one part, or from two that touch.
+// Builds the recipe with and without its last step. Each element of the parent has to have its own
+// share of heirs, and elements that touch have to come from one element, or from two that touch.
 fn expect_right_parents(recipe: Recipe) {
   last = recipe.steps.size - 1
   step = recipe.steps[last]
@@ -68,23 +68,23 @@ fn expect_right_parents(recipe: Recipe) {
   }
 
   touching = Set.of(contacts(parent))
-  for (part, neighbor) in contacts(child.mesh) {
-    (a, b) = (child.lineage.trace(part)[last], child.lineage.trace(neighbor)[last])
+  for (element, neighbor) in contacts(child.mesh) {
+    (a, b) = (child.lineage.trace(element)[last], child.lineage.trace(neighbor)[last])
     expect a == b or touching.has((a, b)) or touching.has((b, a))
   }
 }
 
-test "each part comes from the one that it replaces, or that it was drawn on" {
+test "each element comes from the one that it replaces, or that it was drawn on" {
   step = each("d", "r", "k", "t", "a", "c", "g", "p", "w")
   parent = each("T", "C", "Y5", "P7", "dA4", "rY4", "rdgT", "tY4")
   expect_right_parents(parse("{step}{parent}"))
 }
 
-test "each part of a subdivided solid comes from the one that it was drawn on" {
+test "each element of a subdivided solid comes from the one that it was drawn on" {
   expect_right_parents(parse("u{each(1..=5)}{each("T", "I", "kP5", "dP5", "rnY4")}"))
 }
 
-test "the last step of any short recipe gives each part the right parent" (
+test "the last step of any short recipe gives each element the right parent" (
   seed: Seed,
   steps: [Step; 3],
 ) {

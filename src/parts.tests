@@ -1,3 +1,5 @@
+// A part is a group of lengths, so these also test the rule in grouping.stet.
+
 fn edges_of(lengths: [Length], tolerance: Tolerance) -> List<List<Size>> {
   list(lengths, tolerance, radius: 1.0).map(part => part.edges)
 }

@@ -1,4 +1,4 @@
-import ./checks { expect_closed, expect_outward, face_kinds, has_equal_edges, is_near }
+import ./checks { expect_closed, expect_outward, faces_by_sides, has_equal_edges, is_near }
 
 test "every seed is closed, faces outward and has its corners on the unit sphere" {
   n = each(3, 4, 5, 6, 17, 200)
@@ -10,10 +10,10 @@ test "every seed is closed, faces outward and has its corners on the unit sphere
 }
 
 test "the seeds have the faces that their names promise" {
-  expect face_kinds(pyramid(7)) == [(3, 7), (7, 1)]
-  expect face_kinds(prism(7)) == [(4, 7), (7, 2)]
-  expect face_kinds(antiprism(7)) == [(3, 14), (7, 2)]
-  expect face_kinds(icosahedron()) == [(3, 20)]
+  expect faces_by_sides(pyramid(7)) == [(3, 7), (7, 1)]
+  expect faces_by_sides(prism(7)) == [(4, 7), (7, 2)]
+  expect faces_by_sides(antiprism(7)) == [(3, 14), (7, 2)]
+  expect faces_by_sides(icosahedron()) == [(3, 20)]
 }
 
 test "prisms, antiprisms, the tetrahedron and the icosahedron have equal edges" {

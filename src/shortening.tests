@@ -63,7 +63,7 @@ test "a strut that runs straight along a pipe never leaves it" {
   expect shorten([1.0, 1.0], bends, 1.0, 1e-6) fails NothingLeft { strut: 1 }
 }
 
-test "with a hub radius of zero, even a strut that rounds to nothing is given as before" {
+test "with a hub radius of zero, even a strut that rounds to nothing isn't refused" {
   dome = ball("u3I").dome(5)
   expect dome.strut_lengths(5e-324, hub_radius: each(0.0, -0.0)) == List.filled(165, Length(0.0))
 }

@@ -1,6 +1,6 @@
-import ./checks { area, expect_closed, expect_outward, face_kinds, has_equal_edges, is_near }
-import ./cuts { kis }
+import ./checks { area, expect_closed, expect_outward, faces_by_sides, has_equal_edges, is_near }
 import ./seeds { icosahedron, prism, pyramid }
+import ./straight_steps { kis }
 
 test "each triangle becomes n times n triangles" {
   n = each(1..8)
@@ -8,7 +8,7 @@ test "each triangle becomes n times n triangles" {
     child = subdivide(seed, n).mesh
     expect_closed(child)
     expect_outward(child)
-    expect face_kinds(child) == [(3, n * n * seed.faces.size)]
+    expect faces_by_sides(child) == [(3, n * n * seed.faces.size)]
   }
 }
 

@@ -5,7 +5,7 @@ import ./draft { Child, Draft, inset_fraction }
 import ./mesh { Face, Mesh, onto_sphere }
 import ./sides { Side, all_sides }
 
-// The first numbers of the parts that replace the edges. A side's `stub` leads from its start to
+// The first numbers of the elements that replace the edges. A side's `stub` leads from its start to
 // its `bend`, and an edge's `bridge` joins the bends of its two sides.
 data Zigzags { bend: Size, stub: Size, bridge: Size }
 

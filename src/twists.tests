@@ -1,4 +1,4 @@
-import ./checks { expect_closed, expect_outward, face_kinds }
+import ./checks { expect_closed, expect_outward, faces_by_sides }
 import ./seeds { antiprism, prism, pyramid }
 
 test "every twist leaves a closed solid that faces outward" {
@@ -12,7 +12,7 @@ test "every twist leaves a closed solid that faces outward" {
 }
 
 test "the twists of a cube have their well-known faces" {
-  expect face_kinds(gyro(prism(4)).mesh) == [(5, 24)]
-  expect face_kinds(propeller(prism(4)).mesh) == [(4, 30)]
-  expect face_kinds(whirl(prism(4)).mesh) == [(4, 6), (6, 24)]
+  expect faces_by_sides(gyro(prism(4)).mesh) == [(5, 24)]
+  expect faces_by_sides(propeller(prism(4)).mesh) == [(4, 30)]
+  expect faces_by_sides(whirl(prism(4)).mesh) == [(4, 6), (6, 24)]
 }

@@ -82,7 +82,7 @@ fn solve(springs: [Spring], excess: [F64], accuracy: F64) -> List<F64> {
     guide.estimate(edit guess)
     last_energy = replace(edit energy, math.dot(left, guess))
     carry = energy / last_energy
-    for at, edit part in direction { part = guess[at] + carry * part }
+    for at, edit change in direction { change = guess[at] + carry * change }
   }
 
   answer

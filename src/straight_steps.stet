@@ -1,4 +1,5 @@
-// The steps that cut a solid or build on it. Each expects its parent's corners on the unit sphere.
+// The steps that give a solid new faces with no twist, by cutting it or by building on it. Each
+// expects its parent's corners on the unit sphere.
 
 import ./draft { Child, Draft, inset_fraction }
 import ./mesh { Face, Mesh, onto_sphere }
