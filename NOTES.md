@@ -43,15 +43,25 @@ None.
 - If a step or relaxing to a sphere folds thin faces over, their corners are smoothed until they
   open out. If 200 rounds don't do it, the whole solid takes its canonical shape, pushed out to the
   sphere.
-- In an ancestry, a part comes from the one that it replaces, or else from the edge or the face that
-  it was drawn on. A combined step, such as `e`, counts as one stage.
+- In an ancestry, a corner, edge or face comes from the one that it replaces, or else from the edge
+  or the face that it was drawn on. A combined step, such as `e`, counts as one stage.
 - Seeds stand along the z axis, and the icosahedron, the octahedron and pyramids have a corner on
-  top. Relaxing keeps a solid turned as it was.
+  top.
 - The tolerance of `relax` only decides whether it succeeds. A loose one gives the same shape in the
   same time.
 - Flattening a solid again gets no nearer to flat, so it's refused at a tolerance that the first
   flattening didn't reach.
 - The same recipe and calls always give the same solid.
+- A radius is above zero and at most 1e100. A tolerance or a hub radius is finite, and zero or more.
+
+### Grouping
+- A group takes the least length or opening that's left, and all those within the tolerance of it.
+  But if the tolerance ends partway through a run, the whole run goes in the next group, unless it's
+  too wide for any.
+- A run is values that differ only by rounding. Each is within a billionth of the radius of the
+  next, and within a hundredth of the tolerance. For openings, the billionth becomes the angle that
+  it makes across the dome's shortest strut.
+- All of a dome's openings are grouped together, and the size to make is halfway across the group.
 
 ### Domes
 - Row 1 is on the z axis, even if a dent leaves other corners higher.
@@ -62,10 +72,14 @@ None.
 - A panel is folded over by the same rule as a face: seen from the center, one of its sides fails to
   go counterclockwise around the mean of its corners. So is one whose rim strut crosses another, so
   a leveled rim that crosses itself is refused as a fold.
+- A dome can be cut from any solid, rough or relaxed, and has the shape that it was last given.
+- An opening whose corner turns inward is 360° less the angle between its struts.
 - A bend is negative where a strut rises outward, as it does from a hub in a dent.
 - The reading of a panel, or of a hub that isn't on the rim, starts where it sorts first: by each
   strut's part, the next strut's part and the opening between them. A member's own list of struts
   may start elsewhere.
+- A rim hub only matches rim hubs. Kinds with as many members as each other are in order of their
+  lowest-numbered member.
 - So that rounding doesn't decide a tie, a gap of up to 1e-12 of the radius counts as none. Within
   that, a hub is on the floor, a panel folds, a strut has nothing left, two hubs meet, and a corner
   is straight as seen from the center.
