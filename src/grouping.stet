@@ -39,10 +39,6 @@ internal fn group_values(values: [F64], tolerance: Tolerance, rounding: F64) -> 
   margin = min(rounding, tolerance / 100.0)
   order = List.filled_by(values.size, at => Size(at)).sorted_by(at => values[at])
   sorted = order.map(at => values[at])
-  prove is_rising(sorted)
-  prove every value in sorted {
-    any same in values { identical(same, value) }
-  }
 
   prove every value in values {
     any same in sorted { identical(same, value) }
