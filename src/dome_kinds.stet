@@ -2,7 +2,7 @@
 
 part of domes
 
-import ./grouping
+import ./grouping { Group }
 import ./kinds { Figure, Kind }
 
 // Lists the kinds of hubs. Their struts are measured between the hubs' centers and grouped as
@@ -59,13 +59,19 @@ fn Dome.kinds_of(
     angle_tolerance,
   )
 
-  openings = figures.flat_map(figure => figure.openings)
+  kinds.sort(figures, @strut_groups(radius, tolerance), @opening_groups(figures, angle_tolerance))
+}
+
+// These two return just the groups, so that the long lists behind them are freed before the
+// sorting.
+fn Dome.strut_groups(self, radius: Radius, tolerance: Tolerance) -> List<Group> {
+  grouping.of_lengths(@center_lengths(radius), tolerance, radius).groups
+}
+
+fn Dome.opening_groups(self, figures: [Figure], angle_tolerance: Tolerance) -> List<Group> {
   shortest = @center_lengths(1.0).min() else panic("every dome has struts")
-  kinds.sort(
-    figures,
-    grouping.of_lengths(@center_lengths(radius), tolerance, radius).groups,
-    grouping.of_openings(openings, angle_tolerance, shortest).groups,
-  )
+  openings = figures.flat_map(figure => figure.openings)
+  grouping.of_openings(openings, angle_tolerance, shortest).groups
 }
 
 fn Dome.hub_figures(self, radius: Radius) -> List<Figure> {
